@@ -1,0 +1,17 @@
+# Notes
+
+## Open questions about the spec
+- **Which screen is the first download?** The spec doesn't say. It's the first one in the screens file, and every other screen is taken to open after it.
+- **May a small chunk be merged into the first download?** Here it never is, whatever the allowance, since the point of the tool is to keep that download small.
+- **Is the allowance for each merge, or for all of them?** For all of them together, which is the stricter reading.
+- **May read-only data be copied into several chunks?** The spec only forbids it for writable data. Here nothing is copied, so two references to one constant are always equal.
+- **What happens to code and data that no screen reaches?** It goes in a spare chunk that no screen loads. Dropping it would leave some writable data in no chunk at all.
+
+## Rules that must always hold
+1. A screen never finds a piece missing: its loading list covers everything that it can reach.
+2. Screens never disagree about a variable: writable data lives in exactly one chunk.
+3. Merging never makes a screen download more unused bytes than the allowance.
+4. The reported download sizes are the sizes of the files, to the byte.
+5. The first download holds only what the first screen can reach.
+6. The chunks do just what the module did.
+7. A failed run never leaves a mix of old and new chunks, or destroys a file that isn't the tool's.
