@@ -7,20 +7,14 @@
 must not panic
 
 import cursor
-import ./bytecode { ItemId, Kind, Width }
+import ./bytecode { Kind, Width }
+import ./graph { Link, Links }
 
 const module_magic = "BCM1"
 pub const name_chars = ascii_set_where(c => c is 'a'..='z' | 'A'..='Z' | '0'..='9' | '_' | '.')
 
 // `record` is all of the item's bytes in its file, and ends with `body`.
 pub data Item { kind: Kind, record: [u8], body: [u8] }
-
-// `site` is where the instruction that has the link starts, within its item's body.
-pub data Link { site: u32, target: ItemId }
-
-// The links of item n are those from `starts[n]` up to `starts[n + 1]`, in the order of their
-// sites.
-pub data Links { starts: List<Size>, all: List<Link> }
 
 pub data Module { width: Width, items: List<Item>, names: List<Str>, links: Links }
 
