@@ -8,4 +8,8 @@ pub data Link { site: u32, target: ItemId }
 // sites.
 pub data Links { starts: List<Size>, all: List<Link> }
 
-pub fn Links.of(self, item: Size) -> [Link] { @all[@starts[item]..@starts[item + 1]] }
+pub fn Links.of(self, item: Size) -> [Link] {
+  require item + 1 < @starts.size, @starts[item] <= @starts[item + 1] <= @all.size
+
+  @all[@starts[item]..@starts[item + 1]]
+}

@@ -1,0 +1,18 @@
+fn group(screens: [Size], bytes: Size) -> Group { Group { screens: BitSet.of(screens), bytes } }
+
+test "a screen gains the group that it didn't need, and nothing if it needed both or neither" {
+  groups = [group([0, 1], 10), group([1, 2], 7)]
+  var ledger = Ledger.new(groups, 4, 10)
+  ledger.merge(0, 1)
+  expect ledger.unused == [7, 0, 10, 0]
+  expect ledger.groups.map(left => (left.screens.list(), left.bytes)) == [([], 0), ([0, 1, 2], 17)]
+}
+
+test "the allowance can be met exactly, and covers all the merges together" {
+  groups = [group([0, 1, 2], 500), group([1], 6), group([2], 4)]
+  var exact = Ledger.new(groups, 3, 10), short = Ledger.new(groups, 3, 9)
+  expect short.can_merge(2, 0)
+  exact.merge(1, 0)
+  short.merge(1, 0)
+  expect exact.can_merge(2, 0) and not short.can_merge(2, 0)
+}
