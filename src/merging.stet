@@ -1,0 +1,87 @@
+// Merges groups that are too small to deserve a request, smallest first.
+//
+// One attempt for each is enough. Merges only use up the allowance and make groups larger, so two
+// groups that can't be merged now can never end up together. A group that finds no partner is
+// therefore finished, and every group still in the search is at least as large as the one in hand.
+//
+// That also narrows the search. A screen with no room for the group in hand has none for any other,
+// so from then on, two groups can only merge if it needs both or neither. The candidates are kept
+// in rows that agree on all such screens, and a partner is only sought in the same row.
+import ./grouping { Group }
+import ./ledger { Ledger }
+import ./rows { Rows }
+
+pub data Limits {
+  min_bytes: Int,   // a group whose records are smaller than this should be merged
+  allowance: Size,  // the unused bytes that each screen may gain, over all merges
+}
+
+// `host` has, for each original group, the group of the ledger that now holds it.
+pub data Merged { ledger: Ledger, host: List<u32> }
+
+// Once a partner has been found, only this many of the nearest groups are tried for a better one.
+const search_window = 512
+
+pub fn merge_small(groups: [Group], screen_count: Size, limits: Limits) -> Merged {
+  var book = Ledger.new(groups, screen_count, limits.allowance)
+  var roomy_screens = List.filled_by(screen_count, screen => Size(screen))
+  var small = Heap<(Size, u32)>(), merges = List<(u32, u32)>()
+
+  // In this order, groups with similar screens tend to be near each other.
+  var candidates = List.filled_by(groups.size, id => u32(id))
+  candidates.retain(id => is_mergeable(groups[id]))
+  candidates.sort_with((a, b) => groups[a].screens.key() < groups[b].screens.key())
+  var peers = Rows.new(candidates, groups.size)
+  for id in candidates { small.push((groups[id].bytes, id), is_before) }
+
+  while small.pop(is_before) is some((bytes, id)) and bytes < limits.min_bytes {
+    if bytes != book.groups[id].bytes { continue }  // It has grown, and is in the heap again.
+    for screen in roomy_screens {
+      if book.room(screen) < bytes { peers.divide(peer => book.groups[peer].screens.has(screen)) }
+    }
+
+    roomy_screens.retain(screen => book.room(screen) >= bytes)
+    if best_partner(book, peers, id) is some(partner) {
+      book.merge(id, partner)
+      merges.push((id, partner))
+      small.push((book.groups[partner].bytes, partner), is_before)
+    }
+
+    peers.remove(id)
+  }
+
+  // A partner may itself have been merged later, so the last merges are followed first.
+  var host = List.filled_by(groups.size, id => u32(id))
+  for (id, partner) in reverse merges { host[id] = host[partner] }
+  Merged { ledger: book, host }
+}
+
+fn is_before(a: (Size, u32), b: (Size, u32)) -> Bool { a < b }
+
+// The first download is kept as small as it can be, and what no screen needs is never downloaded.
+fn is_mergeable(group: Group) -> Bool {
+  not group.is_first_download() and not group.screens.is_empty()
+}
+
+// Returns the partner that adds the fewest unused bytes for each request that it saves. Groups with
+// no screen in common would save none.
+fn best_partner(book: Ledger, peers: Rows, id: u32) -> u32? {
+  group = book.groups[id]
+  screen_count = group.screens.count()
+  var best: u32? = none, best_price = F64.infinity(), tried = 0
+  peers.visit_outward(id, peer => {
+    other = book.groups[peer]
+    requests_saved = group.screens.count_shared(other.screens)
+    if requests_saved > 0 {
+      unused = F64(screen_count - requests_saved) * F64(other.bytes)
+        + F64(other.screens.count() - requests_saved) * F64(group.bytes)
+      price = unused / F64(requests_saved)
+      if price < best_price and book.can_merge(id, peer) { (best, best_price) = (peer, price) }
+    }
+
+    tried += 1
+    best is none or tried < search_window
+  })
+
+  best
+}
