@@ -11,6 +11,7 @@ import ./bytecode { Kind, Width }
 import ./graph { Link, Links }
 
 const module_magic = "BCM1"
+pub const chunk_header_size = 13
 pub const name_chars = ascii_set_where(c => c is 'a'..='z' | 'A'..='Z' | '0'..='9' | '_' | '.')
 
 // `record` is all of the item's bytes in its file, and ends with `body`.
