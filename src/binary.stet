@@ -7,10 +7,11 @@
 must not panic
 
 import cursor
-import ./bytecode { Kind, Width }
+import ./bytecode { ItemId, Kind, Width }
 import ./graph { Link, Links }
 
 const module_magic = "BCM1"
+const chunk_magic = "BCC1"
 pub const chunk_header_size = 13
 pub const name_chars = ascii_set_where(c => c is 'a'..='z' | 'A'..='Z' | '0'..='9' | '_' | '.')
 
@@ -18,6 +19,9 @@ pub const name_chars = ascii_set_where(c => c is 'a'..='z' | 'A'..='Z' | '0'..='
 pub data Item { kind: Kind, record: [u8], body: [u8] }
 
 pub data Module { width: Width, items: List<Item>, names: List<Str>, links: Links }
+
+// Other chunks import item n of this one as `first_id + n`.
+pub data Chunk { width: Width, first_id: ItemId, items: List<Item> }
 
 pub table Fault    | message: Str {
   wrong_magic      | "this isn't the right kind of file"
@@ -48,6 +52,16 @@ pub fn put_module_header(edit out: List<u8>, width: Width, item_count: u32) {
   out.put_le32(item_count)
 }
 
+pub fn chunk_header(width: Width, item_count: u32, first_id: ItemId) -> List<u8> {
+  claim result.size == chunk_header_size
+
+  var header = copy chunk_magic.bytes
+  header.push(u8(width))
+  header.put_le32(item_count)
+  header.put_le32(first_id)
+  header
+}
+
 pub fn put_record(edit out: List<u8>, kind: Kind, body: [u8]) {
   out.push(u8(Int(kind)))
   cursor.put_length_prefixed(edit out, body)
@@ -68,6 +82,26 @@ pub fn decode_module(file: [u8]) -> Module fails Damaged {
     Module { width, items, names, links: take checker.links }
   } catch cursor.Error(e) {
     fail damage_of(e)
+  }
+}
+
+pub fn decode_chunk(file: [u8]) -> Chunk fails Damaged {
+  var input = cursor.new(file)
+  {
+    (width, item_count) = read_header(edit input, chunk_magic)
+    first_id = input.le32()
+    var checker = Checker { width, item_count, allows_imports: true }
+    items = read_items(edit input, edit checker)
+    expect_end(input)
+    Chunk { width, first_id, items }
+  } catch cursor.Error(e) {
+    fail damage_of(e)
+  }
+}
+
+fn expect_end(input: cursor.Cursor) {
+  if not input.is_at_end() {
+    fail Damaged { fault: :trailing_bytes, offset: input.position() }
   }
 }
 

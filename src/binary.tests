@@ -68,3 +68,13 @@ test "a jump lands on an instruction or at the end, and never inside an operand"
     }
   }
 }
+
+test "a chunk may have imports, but its local links stay inside it" {
+  header = chunk_header(1, 1, 7)
+  file = header + [0, 4, 4, 200, 3, 0]
+  chunk = decode_chunk(file)
+  expect chunk.first_id == 7 and chunk.items.map(item => item.body.size) == [4]
+  expect decode_chunk(header + [0, 2, 3, 1]) fails Damaged { fault: :bad_link, offset: 15 }
+  expect decode_chunk(file + [0]) fails Damaged { fault: :trailing_bytes, offset: 19 }
+  expect decode_chunk(sample) fails Damaged { fault: :wrong_magic, offset: 0 }
+}
