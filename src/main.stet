@@ -1,21 +1,39 @@
 // The command line. This is the only module that prints.
 import cli
+import error
 import io
 import system
 import ./assembler
+import ./binary
+import ./folder
+import ./linker
+import ./loading_list
+import ./plan
+import ./screens
 
 // Divides a bytecode module into a small first download and chunks that load with later screens.
 data Options { command: Command }
 
 type Command =
-  | assemble(source: cli.File, Assemble)  // make a module from its text form
+  | assemble(source: cli.File, Assemble)               // make a module from its text form
+  | split(module: cli.File, screens: cli.File, Split)  // write the chunks and the loading list
 
 data Assemble {
   out: cli.File,  // where to write the module
 }
 
+data Split {
+  out: cli.File,           // the folder to write, or to replace if an earlier split wrote it
+  min_chunk: Size = 4096,  // try to merge chunks that are smaller than this
+  allowance: Size = 4096,  // the unused bytes that merging may add to each screen
+}
+
 Options is cli.Cli { command as "COMMAND" }
 Assemble is cli.Cli { out as "-o --out MODULE" }
+
+Split is cli.Cli {
+  out as "-o --out FOLDER", min_chunk as "--min-chunk BYTES", allowance as "--allowance BYTES"
+}
 
 // An input is wrong. A file that can't be read or written is an `io.Error` instead.
 data Refused { message: Text }
@@ -34,13 +52,38 @@ fn assemble(source: cli.File, options: Assemble) {
   io.save(options.out.path(), file)
 }
 
+fn split(module_file: cli.File, screens_file: cli.File, options: Split) {
+  bytes = io.read(module_file.path())
+  program = binary.decode_module(bytes) catch e { fail refused(module_file, e) }
+  screens_text = io.read_text(screens_file.path())
+  wanted = screens.parse(screens_text, program) catch e { fail refused(screens_file, e) }
+
+  layout = plan.make(program, wanted, options.min_chunk, options.allowance)
+  linked = linker.link(program, layout.chunks)
+  list = loading_list.make(wanted, layout, linked)
+
+  out = options.out.path()
+  if io.is_within(module_file.path(), out) or io.is_within(screens_file.path(), out) {
+    fail refused(options.out, "won't replace a folder that holds an input")
+  }
+
+  if folder.find_foreign_entry(out) is some(name) {
+    fail refused(options.out, "won't replace a folder that holds {name}")
+  }
+
+  folder.save(out, list, linked.files)
+  io.write_stdout(list.report())
+}
+
 fn main() -> u8 {
   options = cli.read<Options>("chunker") catch e { return cli.report(e) }
   match options.command {
     :assemble(source, rest) => assemble(source, rest)
+    :split(module_file, screens_file, rest) => split(module_file, screens_file, rest)
   } catch failure {
     return match failure {
       Refused(e) => io.report(1, "chunker: {system.unquoted_line(e.message)}")
+      error.Error(e) => io.report(2, "chunker: {e}")
       io.Error(e) => io.report(2, "chunker: {e}")
     }
   }

@@ -1,11 +1,17 @@
 // These tests run the real main on a simulated machine.
-import server/scenarios { CommandResult, read_file_bytes, run_command, write_file }
+import json
+import server/scenarios {
+  CommandResult, check_all_or_nothing, read_file_bytes, run_command, write_file,
+}
+import ./loading_list { LoadingList }
 
 const example_source: [u8] = embed "../example/streaming.asm"
+const example_screens: [u8] = embed "../example/screens.txt"
 
 // Runs a test's commands on a machine that has the example, both as text and as the module `app`.
 fn with_example(scene: fn()) {
-  scenarios.run(main, autostart: false, files: [("app.asm", example_source)], () => {
+  files = [("app.asm", example_source), ("screens", example_screens)]
+  scenarios.run(main, autostart: false, files: files, () => {
     expect run_command("assemble app.asm -o app") == CommandResult {}
     scene()
   })
@@ -26,5 +32,95 @@ test "assemble writes a module, or says why it can't" with scenarios {
       == refusal("app.asm: the module would overwrite its source")
     expect run_command("assemble x -o y")
       == CommandResult { exit_code: 2, stderr: "chunker: \"x\": no such file or folder\n" }
+  })
+}
+
+const split_example = "split app screens -o out --min-chunk 64 --allowance 40"
+
+fn saved_list() -> LoadingList {
+  json.decode<LoadingList>(read_file_bytes("out/loading.json") else panic("there's no list"))
+}
+
+fn saved_size(list: LoadingList, chunk: Size) -> Int {
+  (read_file_bytes("out/{list.chunks[chunk].file}") else panic("a chunk is missing")).size
+}
+
+test "split reports each screen's download" with scenarios {
+  with_example(() => {
+    expect run_command(split_example) == CommandResult {
+      stdout: """
+        The first download is 75 bytes, of 747 in 6 chunks.
+        No screen needs chunk 5, which is 71 bytes.
+
+        screen   chunks  bytes  after first  unused
+        signup        1     75            0       0
+        browse        3    415          340      31
+        search        3    397          322      29
+        player        3    354          279      27
+        account       2    130           55      11
+
+        """,
+    }
+  })
+}
+
+test "the reported sizes are those of the files on the disk" with scenarios {
+  allowance = each(0, 40, 1000)
+  with_example(() => {
+    expect run_command("split app screens -o out --allowance {allowance}").exit_code == 0
+    list = saved_list()
+    for number, chunk in list.chunks { expect chunk.bytes == saved_size(list, number) }
+    for screen in list.screens {
+      expect screen.download_bytes == screen.chunks.sum(chunk => saved_size(list, chunk))
+      expect screen.unused_bytes <= allowance
+    }
+  })
+}
+
+test "split names the input that's wrong, and writes nothing" with scenarios {
+  with_example(() => {
+    write_file("typo", "signup: sign_up")
+    expect run_command("split app typo -o out")
+      == refusal("typo: line 1: the module has no sign_up")
+    expect run_command("split app.asm screens -o out")
+      == refusal("app.asm: byte 0: this isn't the right kind of file")
+    expect run_command("split app screens -o out --allowance=-1").exit_code == 2
+    expect read_file_bytes("out/loading.json") is none
+  })
+}
+
+test "a second split replaces the first, and leaves none of its chunks" with scenarios {
+  with_example(() => {
+    expect run_command("split app screens -o out --allowance 0").exit_code == 0
+    earlier = saved_list()
+    expect run_command(split_example).exit_code == 0
+    later = saved_list()
+    expect earlier.chunks.size > later.chunks.size
+    for chunk in earlier.chunks {
+      expect (read_file_bytes("out/{chunk.file}") is not none) == later.chunks.has(chunk)
+    }
+  })
+}
+
+test "a folder that holds someone else's file, or an input, isn't replaced" with scenarios {
+  with_example(() => {
+    expect run_command(split_example).exit_code == 0
+    write_file("out/loading.json", example_screens)
+    expect run_command("split app out/loading.json -o out")
+      == refusal("out: won't replace a folder that holds an input")
+
+    write_file("out/1-intro.chunk", "mine")
+    expect run_command(split_example)
+      == refusal("out: won't replace a folder that holds 1-intro.chunk")
+    expect read_file_bytes("out/1-intro.chunk") == "mine".bytes
+  })
+}
+
+test "whatever fails, the folder has the old split or the new one" with scenarios {
+  with_example(() => {
+    write_file("screens", "signup: signup\nplayer: player")
+    expect run_command("split app screens -o out").exit_code == 0
+    write_file("screens", "signup: signup\nsearch: search")
+    check_all_or_nothing("split app screens -o out")
   })
 }

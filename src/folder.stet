@@ -1,0 +1,31 @@
+// The folder that holds a split program: its loading list and its chunks.
+import file_trees
+import io
+import system
+import ./loading_list { LoadingList }
+
+// Saving replaces the whole folder, so it mustn't hold anything but an earlier run's files.
+pub fn find_foreign_entry(folder: Path) -> Text? {
+  entries = io.list(folder) catch io.Error { reason: :missing, .. } { return none }
+  for entry in entries {
+    name = "{entry.name}"
+    if entry.stat.kind is not :file or not loading_list.is_output_name(name) { return name }
+  }
+
+  none
+}
+
+// The folder appears whole or not at all.
+pub fn save(folder: Path, list: LoadingList, files: [List<u8>]) {
+  options = system.TreeOptions {
+    max_total_bytes: Size.largest(),
+    max_entries: files.size + 1,
+    mode: 0o666,
+    replace_target: true,
+  }
+
+  file_trees.save_tree_with(folder, options, (edit tree) => {
+    for number, chunk in list.chunks { tree.add_file(chunk.file, add => add(files[number])) }
+    tree.add_file(loading_list.file_name, add => add(list.encode()))
+  })
+}

@@ -1,0 +1,86 @@
+// The file that tells a loader what to fetch for each screen, and the report that's made from it.
+import codec
+import json { Json }
+import sha256
+import unicode
+import ./bytecode { ItemId }
+import ./linker { Linked }
+import ./plan { Plan }
+import ./screens { Screen }
+
+pub const file_name = "loading.json"
+const chunk_suffix = ".chunk"
+const hash_bytes = 8
+
+pub data LoadingList { chunks: List<ChunkFile>, screens: List<ScreenLoad> }
+pub data ChunkFile { file: Text, bytes: Size }
+
+pub data ScreenLoad {
+  name: Text,
+  entries: List<ItemId>,
+  chunks: List<Size>,   // positions in the list's `chunks`, starting with the first download
+  download_bytes: Int,  // the size of those files
+  unused_bytes: Size,   // how much of that is there only because chunks were merged
+}
+
+LoadingList is Json
+
+pub fn make(screens: [Screen], layout: Plan, linked: Linked) -> LoadingList {
+  var list = LoadingList { chunks: [], screens: [] }
+  for number, file in linked.files {
+    list.chunks.push(ChunkFile { file: chunk_name(number, file), bytes: file.size })
+  }
+
+  for at, screen in screens {
+    chunks = layout.loads[at].list()
+    list.screens.push(ScreenLoad {
+      name: screen.name,
+      entries: screen.entries.map(entry => linked.new_id[entry]),
+      download_bytes: chunks.sum(chunk => linked.files[chunk].size),
+      chunks,
+      unused_bytes: layout.unused[at],
+    })
+  }
+
+  list
+}
+
+// Ids change from one build to the next. With a hash in the name, a cache can't supply an old
+// chunk.
+pub fn chunk_name(number: Size, contents: [u8]) -> Text {
+  digest = sha256.sha256(contents)
+  "{number}-{codec.hex(digest[..hash_bytes])}{chunk_suffix}"
+}
+
+// Whether a split could have written a file of this name.
+pub fn is_output_name(name: Str) -> Bool {
+  stem = name.strip_suffix(chunk_suffix) else return name == file_name
+  (number, some(hash)) = stem.cut('-') else return false
+  number.to_u64() is not none and codec.from_hex(hash) is some(bytes) and bytes.size == hash_bytes
+}
+
+pub fn LoadingList.encode(self) -> Text { json.encode(self) + "\n" }
+
+pub fn LoadingList.report(self) -> Text {
+  first_bytes = @chunks[0].bytes
+  var rows: List<List<Text>> = [["screen", "chunks", "bytes", "after first", "unused"]]
+  for screen in @screens {
+    rows.push([
+      screen.name,
+      "{screen.chunks.size}",
+      "{screen.download_bytes}",
+      "{screen.download_bytes - first_bytes}",
+      "{screen.unused_bytes}",
+    ])
+  }
+
+  all_bytes = @chunks.sum(chunk => chunk.bytes)
+  var text = "The first download is {first_bytes} bytes, of {all_bytes} in "
+  text.add("{@chunks.size.with_noun("chunk", "chunks")}.\n")
+  spare = @chunks.size - 1
+  if not @screens.any(screen => screen.chunks.has(spare)) {
+    text.add("No screen needs chunk {spare}, which is {@chunks[spare].bytes} bytes.\n")
+  }
+
+  text + "\n" + unicode.format_table(rows, [:left, :right, :right, :right, :right])
+}
