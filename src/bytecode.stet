@@ -13,13 +13,12 @@ pub type Width = Int where 1 <= it <= 4
 // An item's position in a module, in a chunk, or among all the chunks of a program.
 pub type ItemId = u32
 
-// A kind's position in this table is its byte in a file.
-pub table Kind | is_writable: Bool {
-  function     | false  // instructions
-  constant     | false  // cells, each written as the instruction that pushes its value
-  variable     | true   // cells, as in a constant
-  text         | false  // bytes to print
-}
+// A kind's position here is its byte in a file.
+pub type Kind =
+  | function  // instructions
+  | constant  // cells, each written as the instruction that pushes its value
+  | variable  // cells, as in a constant. This is the only writable kind
+  | text      // bytes to print
 
 pub type Operand =
   | nothing
@@ -92,6 +91,15 @@ pub inline fn read(code: [u8], at: Size, width: Width) -> Instruction? {
   }
 
   Instruction { op, argument, end }
+}
+
+// Visits each instruction of a body that the decoder has accepted, and says where it starts.
+pub fn each_instruction(code: [u8], width: Width, visit: fn(Size, Instruction)) {
+  var at: Size = 0
+  while read(code, at, width) is some(next) {
+    visit(at, next)
+    at = next.end
+  }
 }
 
 inline fn read_fixed(code: [u8], edit at: Int, width: Width) -> Int? {

@@ -1,0 +1,96 @@
+import ./assembler
+import ./binary { Module }
+import ./linker
+import ./plan
+import ./samples
+import ./screens
+
+fn whole(program: Module) -> Machine {
+  var machine = Machine.new()
+  machine.load(Chunk { width: program.width, first_id: 0, items: program.items })
+  machine
+}
+
+// Returns what a function prints, and then why it stopped, if it didn't finish.
+fn Machine.transcript(edit self, entry: Int, max_steps: Size) -> List<Text> {
+  var lines = List<Text>()
+  @run(entry, max_steps, line => lines.push(line.utf8_lossy())) catch trap { lines.push(trap.name) }
+  lines
+}
+
+// Runs instructions that are separated by commas.
+fn output(code: Str, max_steps: Size = 100) -> Text {
+  file = assembler.assemble("""
+    function f
+    {code.replace(",", "\n")}
+    function g
+    push 7
+    print
+    constant c 5 g
+    variable v 1
+    text t "hi"
+    """)
+  var machine = whole(binary.decode_module(file))
+  machine.transcript(0, max_steps).join(" ")
+}
+
+test "each instruction does what README.md says" {
+  expect output("push 7, push 2, subtract, dup, multiply, push 1, add, print") == "26"
+  expect output("push 9223372036854775807, push 1, add, print") == "-9223372036854775808"
+  expect output("push 1, push 2, swap, print, print, push 3, push 4, drop, print") == "1 2 3"
+  expect output("push 1, push 2, less, print, push 2, push 2, less, print") == "1 0"
+  expect output("ref c, ref c, equal, print, ref f, push 0, equal, print") == "1 0"
+  expect output("push 0, jump_if_zero a, call g, a:, push 1, jump_if_zero b, call g, b:") == "7"
+  expect output("jump a, call g, a:, ref t, print, exit, call g") == "hi"
+  expect output("ref c, push 1, load, call_ref") == "7"
+  expect output("ref v, push 0, push 9, store, ref v, push 0, load, print") == "9"
+}
+
+test "a mistake stops the program" {
+  expect output("drop") == "stack_empty"
+  expect output("call t") == "wrong_type" and output("push 1, call_ref") == "wrong_type"
+  expect output("ref f, push 1, add") == "wrong_type" and output("ref f, print") == "wrong_type"
+  expect output("ref t, push 0, push 0, store") == "wrong_type"
+  expect output("ref c, push 0, push 0, store") == "read_only"
+  expect output("ref c, push 2, load") == "out_of_range"
+  expect output("ref v, push -1, push 0, store") == "out_of_range"
+  expect output("call g", 3) == "7" and output("call g", 2) == "out_of_steps"
+  expect output("call f", 2_000_000) == "stack_full"
+}
+
+test "an import only has to be loaded when it's used" {
+  file = assembler.assemble("function f\nref g\ndrop\npush 1\nprint\ncall g\nfunction g")
+  linked = linker.link(binary.decode_module(file), [[0], [1]])
+  var machine = Machine.new()
+  machine.load(binary.decode_chunk(linked.files[0]))
+  expect machine.transcript(0, 100) == ["1", "not_loaded"]
+  machine.load(binary.decode_chunk(linked.files[1]))
+  expect machine.transcript(0, 100) == ["1"]
+  expect machine.load(binary.decode_chunk(linked.files[1])) fails Trap.loaded_twice
+}
+
+test "a visit to the chunks prints just what the whole module would" (
+  seed: Int,
+  min_bytes: u8,
+  allowance: u8,
+  visits: [u8; 5],
+) {
+  sketch = samples.sketch(seed)
+  file = assembler.assemble(sketch.assembly())
+  program = binary.decode_module(file)
+  wanted = screens.parse(sketch.screens_file(), program)
+  layout = plan.make(program, wanted, min_bytes, allowance)
+  linked = linker.link(program, layout.chunks)
+
+  var original = whole(program), split = Machine.new(), fetched = Set<Size>()
+  for visit in visits {
+    screen = Int(visit) % wanted.size
+    for chunk in layout.loads[screen].list() {
+      if fetched.add(chunk) { split.load(binary.decode_chunk(linked.files[chunk])) }
+    }
+
+    for entry in wanted[screen].entries {
+      expect split.transcript(linked.new_id[entry], 2000) == original.transcript(entry, 2000)
+    }
+  }
+}
