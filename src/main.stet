@@ -1,4 +1,4 @@
-// The command line. This is the only module that prints.
+// The command line.
 import cli
 import error
 import io
@@ -7,6 +7,7 @@ import ./assembler
 import ./binary
 import ./folder
 import ./linker
+import ./loader { Loader }
 import ./loading_list
 import ./plan
 import ./screens
@@ -15,8 +16,11 @@ import ./screens
 data Options { command: Command }
 
 type Command =
-  | assemble(source: cli.File, Assemble)               // make a module from its text form
+  | assemble(source: cli.File, Assemble)  // make a module from its text form
   | split(module: cli.File, screens: cli.File, Split)  // write the chunks and the loading list
+  | run(folder: cli.File, screens: Names, Run)  // open screens in turn, from a split's folder
+
+type Names = List<Text> where it.size > 0
 
 data Assemble {
   out: cli.File,  // where to write the module
@@ -26,6 +30,10 @@ data Split {
   out: cli.File,           // the folder to write, or to replace if an earlier split wrote it
   min_chunk: Size = 4096,  // try to merge chunks that are smaller than this
   allowance: Size = 4096,  // the unused bytes that merging may add to each screen
+}
+
+data Run {
+  max_steps: Size?,  // stop an entry point after this many instructions
 }
 
 Options is cli.Cli { command as "COMMAND" }
@@ -75,11 +83,24 @@ fn split(module_file: cli.File, screens_file: cli.File, options: Split) {
   io.write_stdout(list.report())
 }
 
+fn run(out: cli.File, names: [Text], options: Run) {
+  max_steps = options.max_steps else Size.largest()
+  {
+    var visitor = Loader.new(out.path())
+    for name in names {
+      visitor.open(name, max_steps, line => io.write_stdout(concat([line, "\n"])))
+    }
+  } catch loader.CannotOpen(e) {
+    fail refused(out, e)
+  }
+}
+
 fn main() -> u8 {
   options = cli.read<Options>("chunker") catch e { return cli.report(e) }
   match options.command {
     :assemble(source, rest) => assemble(source, rest)
     :split(module_file, screens_file, rest) => split(module_file, screens_file, rest)
+    :run(out, names, rest) => run(out, names, rest)
   } catch failure {
     return match failure {
       Refused(e) => io.report(1, "chunker: {system.unquoted_line(e.message)}")

@@ -124,3 +124,45 @@ test "whatever fails, the folder has the old split or the new one" with scenario
     check_all_or_nothing("split app screens -o out")
   })
 }
+
+test "run fetches each chunk once, and the screens share their variables" with scenarios {
+  with_example(() => {
+    expect run_command(split_example).exit_code == 0
+    expect run_command("run out signup player account") == CommandResult {
+      stdout: """
+        [signup: fetched 75 bytes]
+        == Streamly ==
+        Start your free month
+        [player: fetched 279 bytes]
+        == Streamly ==
+        Now playing
+        ****
+        Decoding at 1080 lines, with the large tables that only a player needs
+        [account: fetched 0 bytes]
+        == Streamly ==
+        Films watched
+        1
+
+        """,
+    }
+  })
+}
+
+test "run says why a screen can't be opened" with scenarios {
+  with_example(() => {
+    expect run_command(split_example).exit_code == 0
+    expect run_command("run out shop") == refusal("out: there's no screen called shop")
+    expect run_command("run out signup --max-steps 1") == CommandResult {
+      ..refusal("out: signup stopped: it ran out of steps"),
+      stdout: "[signup: fetched 75 bytes]\n",
+    }
+
+    first = saved_list().chunks[0].file
+    write_file("out/{first}", "changed")
+    expect run_command("run out signup")
+      == refusal("out: {first} doesn't match the hash in its name")
+
+    write_file("out/loading.json", saved_list().encode().replace("[0,1,2]", "[9]"))
+    expect run_command("run out browse") == refusal("out: the loading list has no chunk 9")
+  })
+}
