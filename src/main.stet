@@ -7,6 +7,7 @@ import ./assembler
 import ./binary
 import ./folder
 import ./linker
+import ./listing
 import ./loader { Loader }
 import ./loading_list
 import ./plan
@@ -19,6 +20,7 @@ type Command =
   | assemble(source: cli.File, Assemble)  // make a module from its text form
   | split(module: cli.File, screens: cli.File, Split)  // write the chunks and the loading list
   | run(folder: cli.File, screens: Names, Run)  // open screens in turn, from a split's folder
+  | show(chunk: cli.File)  // list a chunk's instructions
 
 type Names = List<Text> where it.size > 0
 
@@ -30,6 +32,7 @@ data Split {
   out: cli.File,           // the folder to write, or to replace if an earlier split wrote it
   min_chunk: Size = 4096,  // try to merge chunks that are smaller than this
   allowance: Size = 4096,  // the unused bytes that merging may add to each screen
+  items: Bool,             // also list the items in each chunk
 }
 
 data Run {
@@ -81,6 +84,9 @@ fn split(module_file: cli.File, screens_file: cli.File, options: Split) {
 
   folder.save(out, list, linked.files)
   io.write_stdout(list.report())
+  if options.items {
+    io.write_stdout(listing.item_names(program, layout.chunks, linked.new_id))
+  }
 }
 
 fn run(out: cli.File, names: [Text], options: Run) {
@@ -95,12 +101,19 @@ fn run(out: cli.File, names: [Text], options: Run) {
   }
 }
 
+fn show(file: cli.File) {
+  bytes = io.read(file.path())
+  chunk = binary.decode_chunk(bytes) catch e { fail refused(file, e) }
+  io.write_stdout(listing.disassemble(chunk))
+}
+
 fn main() -> u8 {
   options = cli.read<Options>("chunker") catch e { return cli.report(e) }
   match options.command {
     :assemble(source, rest) => assemble(source, rest)
     :split(module_file, screens_file, rest) => split(module_file, screens_file, rest)
     :run(out, names, rest) => run(out, names, rest)
+    :show(file) => show(file)
   } catch failure {
     return match failure {
       Refused(e) => io.report(1, "chunker: {system.unquoted_line(e.message)}")

@@ -166,3 +166,31 @@ test "run says why a screen can't be opened" with scenarios {
     expect run_command("run out browse") == refusal("out: the loading list has no chunk 9")
   })
 }
+
+test "the listings say what went where, and which links became imports" with scenarios {
+  with_example(() => {
+    write_file("small.asm", "function b\ncall a\nref t\npush 4\ntext t \"hi\"\nfunction a")
+    write_file("screens", "home: a\nlater: b")
+    expect run_command("assemble small.asm -o small").exit_code == 0
+    expect run_command("split small screens -o out --items").stdout.ends_with("""
+      chunk 0
+        #0 function a, 2 bytes
+
+      chunk 1
+        #1 function b, 8 bytes
+        #2 text t, 4 bytes
+
+      """)
+
+    expect run_command("show out/{saved_list().chunks[1].file}").stdout == """
+      #1 function
+        0: call_import #0
+        2: ref #2
+        4: push 4
+      #2 text
+        "hi"
+
+      """
+    expect run_command("show small") == refusal("small: byte 0: this isn't the right kind of file")
+  })
+}
