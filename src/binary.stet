@@ -19,6 +19,7 @@ pub const name_chars = ascii_set_where(c => c is 'a'..='z' | 'A'..='Z' | '0'..='
 pub data Item { kind: Kind, record: [u8], body: [u8] }
 
 pub data Module { width: Width, items: List<Item>, names: List<Str>, links: Links }
+  where links.starts.size == items.size + 1
 
 // Other chunks import item n of this one as `first_id + n`.
 pub data Chunk { width: Width, first_id: ItemId, items: List<Item> }
@@ -124,6 +125,10 @@ fn read_header(edit input: cursor.Cursor, magic: Str) -> (Width, u32) {
 }
 
 fn read_items(edit input: cursor.Cursor, edit checker: Checker) -> List<Item> {
+  claim if succeeds {
+    checker.links.starts.size == old checker.links.starts.size + result.size
+  }
+
   var items = List<Item>()
   for _ in 0..checker.item_count {
     offset = input.position()

@@ -93,13 +93,15 @@ pub inline fn read(code: [u8], at: Size, width: Width) -> Instruction? {
   Instruction { op, argument, end }
 }
 
-// Visits each instruction of a body that the decoder has accepted, and says where it starts.
-pub fn each_instruction(code: [u8], width: Width, visit: fn(Size, Instruction)) {
-  var at: Size = 0
+// Lists the instructions of a body that the decoder has accepted, each with where it starts.
+pub fn instructions(code: [u8], width: Width) -> List<(Size, Instruction)> {
+  var found = List<(Size, Instruction)>(), at: Size = 0
   while read(code, at, width) is some(next) {
-    visit(at, next)
+    found.push((at, next))
     at = next.end
   }
+
+  found
 }
 
 inline fn read_fixed(code: [u8], edit at: Int, width: Width) -> Int? {

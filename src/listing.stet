@@ -25,9 +25,9 @@ pub fn disassemble(chunk: Chunk) -> Text {
     if item.kind is :text {
       text.add("  {json.quote(item.body.utf8_lossy())}\n")
     } else {
-      bytecode.each_instruction(item.body, chunk.width, (at, next) => {
+      for (at, next) in bytecode.instructions(item.body, chunk.width) {
         text.add("  {at}: {next.op.name}{operand_text(next, chunk.first_id)}\n")
-      })
+      }
     }
   }
 

@@ -40,11 +40,9 @@ pub fn Machine.load(edit self, chunk: Chunk) fails Trap {
     }
 
     if item.kind is :constant | :variable {
-      bytecode.each_instruction(
-        item.body,
-        chunk.width,
-        (_, cell) => loaded.cells.push(loaded.operand(cell)),
-      )
+      for (_, cell) in bytecode.instructions(item.body, chunk.width) {
+        loaded.cells.push(loaded.operand(cell))
+      }
     }
 
     @items[id] = loaded

@@ -2,6 +2,7 @@
 import bitset { BitSet }
 import ./binary { Module }
 import ./bytecode { ItemId }
+import ./coverage
 import ./grouping { Group }
 import ./merging { Limits }
 import ./screens { Screen }
@@ -16,6 +17,20 @@ pub data Plan {
 
 // `min_chunk_bytes` is the size of a file, with its header.
 pub fn make(program: Module, screens: [Screen], min_chunk_bytes: Size, allowance: Size) -> Plan {
+  // Each screen loads the chunk of every item at the end of a path from its entry points.
+  claim every screen in 0..screens.size {
+    every path: List<ItemId> {
+      if program.links.is_path(screens[screen].entries, path) {
+        result.loads[screen].has(result.chunk_of[path[path.size - 1]])
+      }
+    }
+  }
+
+  // Every item, and so every variable, is in its chunk once, and in no other.
+  claim result.chunk_of.size == program.items.size
+  claim is_placed(result.chunk_of, result.chunks)
+  claim every bytes in result.unused { bytes <= allowance }
+
   grouped = grouping.group_items(program, screens)
   limits = Limits { min_bytes: min_chunk_bytes - binary.chunk_header_size, allowance }
   merged = merging.merge_small(grouped.groups, screens.size, limits)
@@ -29,6 +44,10 @@ pub fn make(program: Module, screens: [Screen], min_chunk_bytes: Size, allowance
   }
 
   chunk_of_group = merged.host.map(group => number[group])
+  if not coverage.is_covered(program.links, screens, grouped, chunk_of_group, loads) {
+    panic("a loading list misses something that its screen can reach")
+  }
+
   chunk_of = grouped.of_item.map(group => chunk_of_group[group])
   Plan { chunks: place(chunk_of, survivors.size), chunk_of, loads, unused: merged.ledger.unused }
 }
@@ -41,8 +60,26 @@ fn chunk_order(groups: [Group]) -> List<Size> {
   survivors
 }
 
+spec fn is_placed(chunk_of: [u32], chunks: [List<ItemId>]) -> Bool {
+  every item in 0..chunk_of.size {
+    chunk_of[item] < chunks.size and every chunk in 0..chunks.size {
+      chunks[chunk].count(member => member == item) == if chunk == chunk_of[item] { 1 } else { 0 }
+    }
+  }
+}
+
 fn place(chunk_of: [u32], chunk_count: Size) -> List<List<ItemId>> {
+  claim is_placed(chunk_of, result)
+
   var chunks = List.filled(chunk_count, List<ItemId>())
-  for item, chunk in chunk_of { chunks[chunk].push(u32(item)) }
+  for item, chunk in chunk_of {
+    invariant chunks.size == chunk_count and is_placed(chunk_of[..item], chunks)
+    invariant every members in chunks {
+      every member in members { member < item }
+    }
+
+    chunks[chunk].push(u32(item))
+  }
+
   chunks
 }

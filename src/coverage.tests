@@ -1,0 +1,25 @@
+import ./assembler
+import ./binary
+
+// `shop` calls `pay`, which refers to `cart`. Each of the four items is a group and a chunk.
+fn accepts(needs: [List<Size>], shop_loads: [Size]) -> Bool {
+  file = assembler.assemble(
+    "function home\nfunction shop\ncall pay\nfunction pay\nref cart\nvariable cart"
+  )
+  program = binary.decode_module(file)
+  groups = needs.map(set => grouping.Group { screens: BitSet.of(set), bytes: 1 })
+  is_covered(
+    program.links,
+    screens.parse("home: home\nshop: shop", program),
+    Grouping { groups, of_item: [0, 1, 2, 3] },
+    [0, 1, 2, 3],
+    [BitSet.of([0]), BitSet.of(shop_loads)],
+  )
+}
+
+test "a missing chunk is caught, even if the grouping hides it" {
+  expect accepts([[0], [1], [1], [1]], [1, 2, 3])
+  expect not accepts([[0], [1], [1], [1]], [1, 2])
+  expect not accepts([[0], [1], [1], []], [1, 2])
+  expect not accepts([[0], [], [], []], [])
+}
