@@ -31,6 +31,9 @@ fn encode_chunk(
   first_id: ItemId,
   new_id: [ItemId],
 ) -> List<u8> {
+  // Rewriting changes no item's size, so the sizes that merging worked with are the real ones.
+  claim result.size == binary.chunk_header_size + members.sum(id => program.items[id].record.size)
+
   var file = binary.chunk_header(program.width, u32(members.size), first_id)
   file.reserve(members.sum(id => program.items[id].record.size))
   for id in members {
@@ -50,6 +53,11 @@ fn encode_chunk(
 // Returns the instruction that calls or refers to `target` from a chunk with these ids.
 fn retarget(op: Op, target: ItemId, first_id: ItemId, item_count: Size) -> (Op, u32) {
   require op is :call | :ref
+
+  // It still names the same item, and is an import just when that's in another chunk.
+  claim (result.0.operand is :local) == (first_id <= target < first_id + item_count)
+  claim target == if result.0.operand is :local { first_id + result.1 } else { result.1 }
+  claim if op is :call { result.0 is :call | :call_import } else { result.0 is :ref | :ref_import }
 
   if first_id <= target and target - first_id < item_count { return (op, target - first_id) }
   (if op is :call { :call_import } else { :ref_import }, target)

@@ -26,6 +26,15 @@ pub data ScreenLoad {
 LoadingList is Json
 
 pub fn make(screens: [Screen], layout: Plan, linked: Linked) -> LoadingList {
+  claim result.chunks.size == linked.files.size and result.screens.size == screens.size
+  claim every number, chunk in result.chunks { chunk.bytes == linked.files[number].size }
+
+  // A screen's list has just the chunks of its plan, and its total is the size of their files.
+  claim every at, screen in result.screens { screen.chunks == layout.loads[at].list() }
+  claim every screen in result.screens {
+    screen.download_bytes == screen.chunks.sum(chunk => linked.files[chunk].size)
+  }
+
   var list = LoadingList { chunks: [], screens: [] }
   for number, file in linked.files {
     list.chunks.push(ChunkFile { file: chunk_name(number, file), bytes: file.size })
