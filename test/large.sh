@@ -1,0 +1,44 @@
+#!/bin/sh
+# Splits a module of a million functions among 200 screens, and opens some of them.
+set -eu
+
+# There are 10,000 packages, each a chain of 100 functions that add one to the top of the stack.
+# Screen n calls every nth package, and adds the result to a variable that all the screens share.
+awk 'BEGIN {
+  print "function home\npush 0\nprint\nvariable total 0"
+  print "home: home" > "screens"
+  for (n = 2; n <= 200; n++) {
+    print "s" n ": s" n > "screens"
+    print "function s" n "\nref total\npush 0\nref total\npush 0\nload"
+    for (p = n; p <= 10000; p += n) print "call p" p ".1"
+    print "dup\nprint\nstore"
+  }
+  for (p = 1; p <= 10000; p++) {
+    for (i = 1; i <= 100; i++) {
+      print "function p" p "." i "\npush 1\nadd"
+      if (i < 100) print "call p" p "." i + 1
+    }
+  }
+}' > app.asm
+
+"$PROGRAM" assemble app.asm -o app
+"$PROGRAM" split app screens -o out --allowance 20000 > report
+
+# The report's total is that of the files, and no screen is over the allowance.
+bytes=$(($(cat out/*.chunk | wc -c)))
+grep -q "^The first download is 18 bytes, of $bytes in " report
+awk '/^s[0-9]/ { seen++; unused += $5; if ($5 > 20000) over = 1 }
+  END { exit over || seen != 199 || unused == 0 }' report
+
+# A screen that's opened by itself fetches just what the report says.
+"$PROGRAM" run out s7 > actual
+awk '$1 == "s7" { print "[s7: fetched " $3 " bytes]"; print 142800 }' report | diff - actual
+
+"$PROGRAM" run out home s200 s2 s3 > visit
+grep -v fetched visit > actual
+printf '0\n5000\n505000\n838300\n' | diff - actual
+
+# The same input gives the same files, and they replace the earlier ones.
+ls out > before
+"$PROGRAM" split app screens -o out --allowance 20000 | diff - report
+ls out | diff - before
