@@ -15,3 +15,15 @@
 5. The first download holds only what the first screen can reach.
 6. The chunks do just what the module did.
 7. A failed run never leaves a mix of old and new chunks, or destroys a file that isn't the tool's.
+
+## Other rules
+- A reference counts as reaching its item, even if it's never used, and so does code that a jump always skips.
+- A screen's unused bytes are the records in its chunks that neither it nor the first screen can reach.
+- The spare chunk is never merged, and there's none if every item is reached.
+- The same module, screens and options always give the same files.
+- A chunk's file name has a hash of its contents, and `run` refuses a chunk that doesn't match it.
+- The output folder's parent has to exist. The folder can't be a link, or hold one of the inputs.
+- An entry point has to be a function, and the only item of that name.
+- Names are made of ASCII letters, digits, `_` and `.`. In the text form, an item's can't start with a digit.
+- `run` calls a screen's entry points in order, each with an empty stack. Chunks stay loaded and variables keep their values from one screen to the next.
+- The machine holds up to 1,048,576 values and as many calls, and a screen that needs more stops with an error.
