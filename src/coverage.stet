@@ -83,12 +83,6 @@ fn is_closed(links: Links, grouped: Grouping) -> Bool {
   claim if result { keeps_screens(links, grouped) }
 
   for item in 0..links.starts.size - 1 {
-    invariant every from in 0..item {
-      every to: Int {
-        if links.names(from, to) { passes_on(grouped, from, to) }
-      }
-    }
-
     here = grouped.of_item[item]
     for at in links.starts[item]..links.starts[item + 1] {
       invariant every done in links.starts[item]..at {

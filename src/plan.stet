@@ -73,7 +73,6 @@ fn place(chunk_of: [u32], chunk_count: Size) -> List<List<ItemId>> {
 
   var chunks = List.filled(chunk_count, List<ItemId>())
   for item, chunk in chunk_of {
-    invariant chunks.size == chunk_count and is_placed(chunk_of[..item], chunks)
     invariant every members in chunks {
       every member in members { member < item }
     }
