@@ -40,7 +40,7 @@ pub fn Ledger.can_merge(self, a: Size, b: Size) -> Bool {
 
 pub fn Ledger.merge(edit self, from: Size, into: Size) {
   require from != into, from < @groups.size, into < @groups.size
-  require @can_merge(from, into)
+  proved require @can_merge(from, into)
 
   for screen in 0..@unused.size {
     @unused[screen] += gain(@groups[from], @groups[into], screen)
