@@ -1,7 +1,7 @@
 // These tests run the real main on a simulated machine.
 import json
 import server/scenarios {
-  CommandResult, check_all_or_nothing, read_file_bytes, run_command, write_file,
+  CommandResult, check_all_or_nothing, check_concurrent, read_file_bytes, run_command, write_file,
 }
 import ./loading_list { LoadingList }
 
@@ -192,5 +192,12 @@ test "the listings say what went where, and which links became imports" with sce
 
       """
     expect run_command("show small") == refusal("small: byte 0: this isn't the right kind of file")
+  })
+}
+
+test "two splits into one folder never mix their chunks" with scenarios {
+  with_example(() => {
+    write_file("fewer", "signup: signup\nsearch: search")
+    check_concurrent("split app screens -o out", "split app fewer -o out", busy: ["it's busy"])
   })
 }
