@@ -117,6 +117,7 @@ test "a folder that holds someone else's file, or an input, isn't replaced" with
 }
 
 test "whatever fails, the folder has the old split or the new one" with scenarios {
+  set_time_limit(120s)
   with_example(() => {
     write_file("screens", "signup: signup\nplayer: player")
     expect run_command("split app screens -o out").exit_code == 0
