@@ -34,13 +34,25 @@ fn gain(a: Group, b: Group, screen: Int) -> Size {
   if a.screens.has(screen) { b.bytes } else { a.bytes }
 }
 
+// Whether every screen would stay within the allowance if the two groups became one.
+pub spec fn Ledger.has_room(self, a: Int, b: Int) -> Bool {
+  opaque
+
+  0 <= a < @groups.size and 0 <= b < @groups.size and every screen in 0..@unused.size {
+    @unused[screen] + gain(@groups[a], @groups[b], screen) <= @allowance
+  }
+}
+
 pub fn Ledger.can_merge(self, a: Size, b: Size) -> Bool {
+  require a < @groups.size, b < @groups.size
+  claim result == @has_room(a, b)
+
   every screen in 0..@unused.size { gain(@groups[a], @groups[b], screen) <= @room(screen) }
 }
 
 pub fn Ledger.merge(edit self, from: Size, into: Size) {
   require from != into, from < @groups.size, into < @groups.size
-  proved require @can_merge(from, into)
+  proved require @has_room(from, into)
 
   for screen in 0..@unused.size {
     @unused[screen] += gain(@groups[from], @groups[into], screen)

@@ -66,7 +66,7 @@ fn is_mergeable(group: Group) -> Bool {
 // Returns the partner that adds the fewest unused bytes for each request that it saves. Groups with
 // no screen in common would save none.
 fn best_partner(book: Ledger, peers: Rows, id: u32) -> u32? {
-  claim if result is some(partner) { book.can_merge(id, partner) }
+  claim if result is some(partner) { book.has_room(id, partner) }
 
   group = book.groups[id]
   screen_count = group.screens.count()
