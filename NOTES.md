@@ -23,6 +23,7 @@
 - The same module, screens and options always give the same files.
 - A chunk's file name has a hash of its contents, and `run` refuses a chunk that doesn't match it.
 - The output folder's parent has to exist. The folder can't be a link, or hold one of the inputs.
+- An output folder that isn't empty counts as an earlier split's if its `loading.json` reads as a loading list, and all its other files are named as chunks are.
 - If two splits save to one folder at once, one may be refused as busy, with exit code 2.
 - An entry point has to be a function, and the only item of that name.
 - Names are made of ASCII letters, digits, `_` and `.`. In the text form, an item's can't start with a digit.

@@ -1,6 +1,7 @@
 // The folder that holds a split program: its loading list and its chunks.
 import file_trees
 import io
+import json
 import system
 import ./loading_list { LoadingList }
 
@@ -12,6 +13,13 @@ pub fn find_foreign_entry(folder: Path) -> Text? {
     if entry.stat.kind is not :file or not loading_list.is_output_name(name) { return name }
   }
 
+  // Other tools use such names too, so they only count beside a loading list of ours.
+  first = try entries.first()
+  list = io.read("{folder}/{loading_list.file_name}") catch io.Error { reason: :missing, .. } {
+    return "{first.name}"
+  }
+
+  _ = json.decode<LoadingList>(list) catch _ { return loading_list.file_name }
   none
 }
 

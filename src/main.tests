@@ -116,6 +116,15 @@ test "a folder that holds someone else's file, or an input, isn't replaced" with
   })
 }
 
+test "a file isn't taken for an earlier split's just because of its name" with scenarios {
+  name = each("loading.json", "1-0123456789abcdef.chunk", "intro.chunk", ".htaccess")
+  with_example(() => {
+    write_file("out/{name}", `{"layers":[]}`)
+    expect run_command(split_example) == refusal("out: won't replace a folder that holds {name}")
+    expect read_file_bytes("out/{name}") == `{"layers":[]}`.bytes
+  })
+}
+
 test "whatever fails, the folder has the old split or the new one" with scenarios {
   set_time_limit(120s)
   with_example(() => {
