@@ -1,13 +1,14 @@
 // Checks, in one pass over the links, that every screen loads all that it can reach.
 //
-// The grouping is only used as evidence. If each screen is in its entry points' groups, and a link
-// never leads to a group that lacks one of the screens, then a screen is in the group of everything
-// that it reaches. It's then enough that each group's screens load its chunk.
+// The grouping is only used as evidence. If each screen is in the groups of its own entry points
+// and the first screen's, and a link never leads to a group that lacks one of the screens, then a
+// screen is in the group of everything that it needs. It's then enough that each group's screens
+// load its chunk.
 import bitset { BitSet }
 import ./bytecode { ItemId }
-import ./graph { Links }
+import ./graph { Links, Route }
 import ./grouping { Grouping }
-import ./screens { Screen }
+import ./screens { Screen, needs }
 
 pub fn is_covered(
   links: Links,
@@ -17,15 +18,12 @@ pub fn is_covered(
   loads: [BitSet],
 ) -> Bool {
   claim if result {
-    every screen in 0..screens.size {
-      every path: List<ItemId> {
-        if links.is_path(screens[screen].entries, path) {
-          item = path[path.size - 1]
-          needs(grouped, screen, item)
-            and screen < loads.size
-            and grouped.of_item[item] < chunk_of_group.size
-            and loads[screen].has(chunk_of_group[grouped.of_item[item]])
-        }
+    every screen: Int, item: Int {
+      if needs(links, screens, screen, item) {
+        grouped.lists(screen, item)
+          and screen < loads.size
+          and grouped.of_item[item] < chunk_of_group.size
+          and loads[screen].has(chunk_of_group[grouped.of_item[item]])
       }
     }
   }
@@ -33,33 +31,32 @@ pub fn is_covered(
   if not has_entries(screens, grouped) or not is_closed(links, grouped) { return false }
   if not loads_groups(grouped, chunk_of_group, loads) { return false }
   prove every screen in 0..screens.size {
-    every path: List<ItemId> {
-      if links.is_path(screens[screen].entries, path) {
-        needs(grouped, screen, path[path.size - 1])
+    every entry: ItemId, item: Int, route: Route {
+      if grouped.lists(screen, entry) and links.is_route(entry, item, route.items) {
+        grouped.lists(screen, item)
       }
     }
   } by {
-    follow(links, grouped, screen, screens[screen].entries, path, path.size - 1)
+    follow(links, grouped, screen, route.items, route.items.size - 1)
   }
 
   true
 }
 
-spec fn needs(grouped: Grouping, screen: Int, item: Int) -> Bool {
-  0 <= item < grouped.of_item.size
-    and grouped.of_item[item] < grouped.groups.size
-    and grouped.groups[grouped.of_item[item]].screens.has(screen)
-}
-
 fn has_entries(screens: [Screen], grouped: Grouping) -> Bool {
   claim if result {
     every screen in 0..screens.size {
-      every entry in screens[screen].entries { needs(grouped, screen, entry) }
+      (every entry in screens[screen].entries { grouped.lists(screen, entry) })
+        and every entry in screens[0].entries { grouped.lists(screen, entry) }
     }
   }
 
   for at, screen in screens {
     for entry in screen.entries {
+      if not grouped.groups[grouped.of_item[entry]].screens.has(at) { return false }
+    }
+
+    for entry in screens[0].entries {
       if not grouped.groups[grouped.of_item[entry]].screens.has(at) { return false }
     }
   }
@@ -69,7 +66,7 @@ fn has_entries(screens: [Screen], grouped: Grouping) -> Bool {
 
 spec fn passes_on(grouped: Grouping, from: Int, to: Int) -> Bool {
   every screen: Int {
-    if needs(grouped, screen, from) { needs(grouped, screen, to) }
+    if grouped.lists(screen, from) { grouped.lists(screen, to) }
   }
 }
 
@@ -121,20 +118,10 @@ fn loads_groups(grouped: Grouping, chunk_of_group: [u32], loads: [BitSet]) -> Bo
   true
 }
 
-proof fn follow(
-  links: Links,
-  grouped: Grouping,
-  screen: Int,
-  entries: [ItemId],
-  path: [ItemId],
-  step: Int,
-) {
-  claim if 0 <= step < path.size
-      and links.is_path(entries, path)
-      and keeps_screens(links, grouped)
-      and every entry in entries { needs(grouped, screen, entry) } {
-    needs(grouped, screen, path[step])
-  }
+proof fn follow(links: Links, grouped: Grouping, screen: Int, route: [ItemId], step: Int) {
+  require 0 <= step < route.size, keeps_screens(links, grouped), grouped.lists(screen, route[0])
+  require every at in 1..route.size { links.names(route[at - 1], route[at]) }
+  claim grouped.lists(screen, route[step])
 
-  if step > 0 { follow(links, grouped, screen, entries, path, step - 1) }
+  if step > 0 { follow(links, grouped, screen, route, step - 1) }
 }

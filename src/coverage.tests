@@ -2,12 +2,12 @@ import ./assembler
 import ./binary
 
 // `shop` calls `pay`, which refers to `cart`. Each of the four items is a group and a chunk.
-fn accepts(needs: [List<Size>], shop_loads: [Size]) -> Bool {
+fn accepts(needed_by: [List<Size>], shop_loads: [Size]) -> Bool {
   file = assembler.assemble(
     "function home\nfunction shop\ncall pay\nfunction pay\nref cart\nvariable cart"
   )
   program = binary.decode_module(file)
-  groups = needs.map(set => grouping.Group { screens: BitSet.of(set), bytes: 1 })
+  groups = needed_by.map(set => grouping.Group { screens: BitSet.of(set), bytes: 1 })
   is_covered(
     program.links,
     screens.parse("home: home\nshop: shop", program),
@@ -18,8 +18,13 @@ fn accepts(needs: [List<Size>], shop_loads: [Size]) -> Bool {
 }
 
 test "a missing chunk is caught, even if the grouping hides it" {
-  expect accepts([[0], [1], [1], [1]], [1, 2, 3])
-  expect not accepts([[0], [1], [1], [1]], [1, 2])
-  expect not accepts([[0], [1], [1], []], [1, 2])
-  expect not accepts([[0], [], [], []], [])
+  expect accepts([[0, 1], [1], [1], [1]], [0, 1, 2, 3])
+  expect not accepts([[0, 1], [1], [1], [1]], [0, 1, 2])
+  expect not accepts([[0, 1], [1], [1], []], [0, 1, 2])
+  expect not accepts([[0, 1], [], [], []], [0])
+}
+
+test "a later screen has to load the first download too" {
+  expect not accepts([[0, 1], [1], [1], [1]], [1, 2, 3])
+  expect not accepts([[0], [1], [1], [1]], [1, 2, 3])
 }

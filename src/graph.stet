@@ -20,9 +20,56 @@ pub spec fn Links.names(self, from: Int, to: Int) -> Bool {
     and any at in @starts[from]..@starts[from + 1] { at < @all.size and @all[at].target == to }
 }
 
-// Whether the path starts at one of the entry points, and each item on it names the next.
-pub spec fn Links.is_path(self, entries: [ItemId], path: [ItemId]) -> Bool {
-  path.size > 0
-    and entries.has(path[0])
-    and every step in 1..path.size { @names(path[step - 1], path[step]) }
+// Items in order, with no limit on how many.
+pub spec data Route { items: List<ItemId> }
+
+// Whether the route goes from one item to the other, and each item on it names the next.
+pub spec fn Links.is_route(self, from: Int, to: Int, items: [ItemId]) -> Bool {
+  items.size > 0
+    and items[0] == from
+    and items[items.size - 1] == to
+    and every step in 1..items.size { @names(items[step - 1], items[step]) }
+}
+
+pub spec fn Links.leads_to(self, from: Int, to: Int) -> Bool {
+  opaque
+
+  any route: Route { @is_route(from, to, route.items) }
+}
+
+pub spec fn Links.reaches(self, entries: [ItemId], item: Int) -> Bool {
+  any entry in entries { @leads_to(entry, item) }
+}
+
+pub proof fn leads_to_itself(links: Links, item: ItemId) {
+  claim links.leads_to(item, item)
+
+  found_route(links, item, item, Route { items: [item] })
+}
+
+pub proof fn link_leads(links: Links, from: ItemId, at: Int) {
+  require from + 1 < links.starts.size, links.starts[from] <= at < links.starts[from + 1]
+  require at < links.all.size
+  claim links.leads_to(from, links.all[at].target)
+
+  prove links.names(from, links.all[at].target)
+
+  found_route(links, from, links.all[at].target, Route { items: [from, links.all[at].target] })
+}
+
+pub proof fn routes_join(links: Links, from: Int, via: Int, to: Int) {
+  claim if links.leads_to(from, via) and links.leads_to(via, to) { links.leads_to(from, to) }
+
+  prove every first: Route, second: Route {
+    if links.is_route(from, via, first.items) and links.is_route(via, to, second.items) {
+      links.leads_to(from, to)
+    }
+  } by {
+    found_route(links, from, to, Route { items: first.items + second.items[1..] })
+  }
+}
+
+proof fn found_route(links: Links, from: Int, to: Int, route: Route) {
+  require links.is_route(from, to, route.items)
+  claim links.leads_to(from, to)
 }

@@ -10,6 +10,13 @@ pub data Group { screens: BitSet, bytes: Size }
 
 pub data Grouping { groups: List<Group>, of_item: List<u32> }
 
+// Whether the item's group has this screen.
+pub spec fn Grouping.lists(self, screen: Int, item: Int) -> Bool {
+  0 <= item < @of_item.size
+    and @of_item[item] < @groups.size
+    and @groups[@of_item[item]].screens.has(screen)
+}
+
 pub fn Group.is_first_download(self) -> Bool { @screens.has(0) }
 
 // Screens are traced together, one in each bit of a word.

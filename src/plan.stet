@@ -5,7 +5,7 @@ import ./bytecode { ItemId }
 import ./coverage
 import ./grouping { Group }
 import ./merging { Limits }
-import ./screens { Screen }
+import ./screens { Screen, needs }
 
 // Chunk 0 is the first download. If there are items that no screen needs, they're in the last.
 pub data Plan {
@@ -17,11 +17,11 @@ pub data Plan {
 
 // `min_chunk_bytes` is the size of a file, with its header.
 pub fn make(program: Module, screens: [Screen], min_chunk_bytes: Size, allowance: Size) -> Plan {
-  // Each screen loads the chunk of every item at the end of a path from its entry points.
+  // Each screen loads the chunk of every item that it or the first screen can reach.
   claim every screen in 0..screens.size {
-    every path: List<ItemId> {
-      if program.links.is_path(screens[screen].entries, path) {
-        result.loads[screen].has(result.chunk_of[path[path.size - 1]])
+    every item in 0..program.items.size {
+      if needs(program.links, screens, screen, item) {
+        result.loads[screen].has(result.chunk_of[item])
       }
     }
   }

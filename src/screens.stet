@@ -1,9 +1,18 @@
 // Reads a screens file, which has a line such as `player: play pause` for each screen.
 import ./binary { Module }
 import ./bytecode { ItemId }
+import ./graph { Links }
 import ./source { Line, Mistake }
 
 pub data Screen { name: Text, entries: List<ItemId> }
+
+// Every screen opens after the first, so all of them count as needing what it can reach.
+pub spec fn needs(links: Links, screens: [Screen], screen: Int, item: Int) -> Bool {
+  opaque
+
+  0 <= screen < screens.size
+    and (links.reaches(screens[screen].entries, item) or links.reaches(screens[0].entries, item))
+}
 
 // The first screen is the one that visitors land on.
 pub fn parse(text: Str, program: Module) -> List<Screen> fails Mistake {
