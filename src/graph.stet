@@ -8,10 +8,15 @@ pub data Link { site: u32, target: ItemId }
 // sites.
 pub data Links { starts: List<Size>, all: List<Link> }
 
-pub fn Links.of(self, item: Size) -> [Link] {
-  require item + 1 < @starts.size, @starts[item] <= @starts[item + 1] <= @all.size
+pub fn Links.of(self, item: ItemId) -> [Link] {
+  require item < @starts.size - 1, @starts[item] <= @starts[Int(item) + 1] <= @all.size
+  claim every link in result { @leads_to(item, link.target) }
 
-  @all[@starts[item]..@starts[item + 1]]
+  prove every at in @starts[item]..@starts[Int(item) + 1] { @leads_to(item, @all[at].target) } by {
+    link_leads(self, item, at)
+  }
+
+  @all[@starts[item]..@starts[Int(item) + 1]]
 }
 
 // Whether item `from` calls or refers to item `to`.
@@ -58,6 +63,7 @@ pub proof fn link_leads(links: Links, from: ItemId, at: Int) {
 }
 
 pub proof fn routes_join(links: Links, from: Int, via: Int, to: Int) {
+  about links.leads_to(from, via), links.leads_to(via, to)
   claim if links.leads_to(from, via) and links.leads_to(via, to) { links.leads_to(from, to) }
 
   prove every first: Route, second: Route {
