@@ -2,7 +2,8 @@
 import bitset { BitSet }
 import ./binary { Module }
 import ./components { Components }
-import ./screens { Screen }
+import ./graph { Links }
+import ./screens { Screen, needs }
 
 // Items that the same screens need, and the size of their records. Every screen opens after the
 // first, so all of them count as needing what it does.
@@ -23,39 +24,150 @@ pub fn Group.is_first_download(self) -> Bool { @screens.has(0) }
 const batch_size = 64
 
 pub fn group_items(program: Module, screens: [Screen]) -> Grouping {
-  graph = components.find(program.links)
-  var of_component = List.filled(graph.count, u32(0)), masks = List.filled(graph.count, u64(0))
+  claim result.of_item.size == program.items.size
 
-  // Each batch splits the groups further, and adds a word to each one's set of screens.
-  var sets: List<List<u64>> = [[]]
-  for start in 0..screens.size by batch_size {
-    batch = screens[start..min(start + batch_size, screens.size)]
-    trace_batch(graph, screens[0], batch, edit masks)
-    var finer = Map<(u32, u64), u32>()
-    for component, mask in masks {
-      next = u32(finer.size)
-      of_component[component] = finer.get_or_insert((of_component[component], mask), next)
-    }
-
-    sets = finer.map(((parent, mask), _) => sets[parent] + [mask])
+  // An item's group has no screen that doesn't need it. coverage.stet checks that none is missing.
+  claim every screen: Int, item: Int {
+    if result.lists(screen, item) { needs(program.links, screens, screen, item) }
   }
 
-  var groups = sets.map(words => Group { screens: BitSet.of_words(words), bytes: 0 })
+  graph = components.find(program.links)
+  (sets, of_component) = classify(graph, proof_only(program.links), screens)
+  var groups = sets.map(words => Group { screens: screens_in(words), bytes: 0 })
   of_item = graph.of_item.map(component => of_component[component])
   for id, item in program.items { groups[of_item[id]].bytes += item.record.size }
   Grouping { groups, of_item }
 }
 
-// Sets bit n of a component's mask if the batch's screen n needs it.
-fn trace_batch(graph: Components, first: Screen, batch: [Screen], edit masks: [u64]) {
-  require 1 <= batch.size <= batch_size
+spec fn has_bit(word: u64, bit: Int) -> Bool { 0 <= bit < 64 and ((word >> bit) & 1) == 1 }
 
-  masks.fill(0)
-  everyone = u64.max_value() >> (batch_size - batch.size)
-  for entry in first.entries { masks[graph.of_item[entry]] = everyone }
-  for bit, screen in batch {
-    for entry in screen.entries { masks[graph.of_item[entry]] |= u64(1) << bit }
+// Whether each bit of the mask stands for a screen that needs the item. Bit 0 is screen `start`.
+spec fn all_need(links: Links, screens: [Screen], start: Int, mask: u64, item: Int) -> Bool {
+  opaque
+
+  every bit in 0..batch_size {
+    if has_bit(mask, bit) { needs(links, screens, start + bit, item) }
+  }
+}
+
+// Returns the different sets of screens, as words, and the position of each component's set.
+fn classify(
+  graph: Components,
+  links: ProofOnly<Links>,
+  screens: [Screen],
+) -> (List<List<u64>>, List<u32>) {
+  proved require graph.follows(links)
+  claim result.1.size == graph.count
+  claim every component, set in result.1 {
+    component < graph.leaders.size and set < result.0.size and every batch, mask in result.0[set] {
+      all_need(links, screens, batch * batch_size, mask, graph.leaders[component])
+    }
   }
 
-  for edge in graph.edges { masks[edge.to] |= masks[edge.from] }
+  var of_component = List.filled(graph.count, u32(0)), masks = List.filled(graph.count, u64(0))
+
+  // Each batch splits the groups further, and adds a word to each one's set of screens.
+  var sets: List<List<u64>> = [[]]
+  for batch in 0..screens.size.ceil_div(batch_size) {
+    invariant of_component.size == masks.size == graph.count
+    invariant every words in sets { words.size == batch }
+    invariant every component, set in of_component {
+      set < sets.size and every done, mask in sets[set] {
+        all_need(links, screens, done * batch_size, mask, graph.leaders[component])
+      }
+    }
+
+    trace_batch(graph, links, screens, batch * batch_size, edit masks)
+    sets = refine(sets, masks, edit of_component)
+  }
+
+  (sets, of_component)
+}
+
+// Adds each component's mask to its set, and returns the sets that result.
+fn refine(sets: [List<u64>], masks: [u64], edit of_component: [u32]) -> List<List<u64>> {
+  require masks.size == of_component.size
+  claim every component, set in of_component {
+    set < result.size
+      and (old of_component)[component] < sets.size
+      and result[set] == sets[(old of_component)[component]] + [masks[component]]
+  }
+
+  var finer = Map<(u32, u64), u32>()
+  for component, mask in masks {
+    invariant every at, entry in finer.entry_list() { entry.value == at }
+    invariant every done in 0..component {
+      of_component[done] < finer.size
+        and finer.entry_list()[of_component[done]].key == ((old of_component)[done], masks[done])
+    }
+
+    invariant of_component[component..] == (old of_component)[component..]
+
+    next = u32(finer.size)
+    of_component[component] = finer.get_or_insert((of_component[component], mask), next)
+  }
+
+  finer.map(((parent, mask), _) => sets[parent] + [mask])
+}
+
+// Sets bit n of a component's mask if screen `start + n` needs it.
+fn trace_batch(
+  graph: Components,
+  links: ProofOnly<Links>,
+  screens: [Screen],
+  start: Size,
+  edit masks: [u64],
+) {
+  require start < screens.size, masks.size == graph.count
+  proved require graph.follows(links)
+  claim is_traced(graph, links, screens, start, masks)
+
+  batch = screens[start..min(start + batch_size, screens.size)]
+  masks.fill(0)
+  everyone = u64.max_value() >> (batch_size - batch.size)
+  for entry in screens[0].entries {
+    invariant is_traced(graph, links, screens, start, masks)
+
+    masks[graph.of_item[entry]] = everyone
+  }
+
+  for bit, screen in batch {
+    invariant is_traced(graph, links, screens, start, masks)
+
+    for entry in screen.entries {
+      invariant is_traced(graph, links, screens, start, masks)
+
+      component = graph.of_item[entry]
+      masks[component] |= u64(1) << bit
+    }
+  }
+
+  for edge in graph.edges {
+    invariant is_traced(graph, links, screens, start, masks)
+
+    masks[edge.to] |= masks[edge.from]
+  }
+}
+
+spec fn is_traced(
+  graph: Components,
+  links: Links,
+  screens: [Screen],
+  start: Int,
+  masks: [u64],
+) -> Bool {
+  masks.size == graph.leaders.size and every component, mask in masks {
+    all_need(links, screens, start, mask, graph.leaders[component])
+  }
+}
+
+fn screens_in(words: [u64]) -> BitSet {
+  claim every screen: Int {
+    if result.has(screen) {
+      0 <= screen < batch_size * words.size
+        and has_bit(words[screen / batch_size], screen % batch_size)
+    }
+  }
+
+  BitSet.of_words(words)
 }
