@@ -16,10 +16,12 @@ pub const chunk_header_size = 13
 pub const name_chars = ascii_set_where(c => c is 'a'..='z' | 'A'..='Z' | '0'..='9' | '_' | '.')
 
 // `record` is all of the item's bytes in its file, and ends with `body`.
-pub data Item { kind: Kind, record: [u8], body: [u8] }
+pub data Item { kind: Kind, record: [u8], body: [u8] } where body.size < record.size
 
 pub data Module { width: Width, items: List<Item>, names: List<Str>, links: Links }
   where links.starts.size == items.size + 1
+
+pub spec fn Module.sizes(self) -> [Int] { @items.map(item => Int(item.record.size)) }
 
 // Other chunks import item n of this one as `first_id + n`.
 pub data Chunk { width: Width, first_id: ItemId, items: List<Item> }

@@ -4,6 +4,7 @@ import ./binary { Module }
 import ./components { Components }
 import ./graph { Links }
 import ./screens { Screen, needs }
+import ./totals
 
 // Items that the same screens need, and the size of their records. Every screen opens after the
 // first, so all of them count as needing what it does.
@@ -18,6 +19,8 @@ pub spec fn Grouping.lists(self, screen: Int, item: Int) -> Bool {
     and @groups[@of_item[item]].screens.has(screen)
 }
 
+pub spec fn sizes_of(groups: [Group]) -> [Int] { groups.map(group => Int(group.bytes)) }
+
 pub fn Group.is_first_download(self) -> Bool { @screens.has(0) }
 
 // Screens are traced together, one in each bit of a word.
@@ -25,6 +28,7 @@ const batch_size = 64
 
 pub fn group_items(program: Module, screens: [Screen]) -> Grouping {
   claim result.of_item.size == program.items.size
+  claim totals.adds_up(program.sizes(), result.of_item, sizes_of(result.groups))
 
   // An item's group has no screen that doesn't need it. coverage.stet checks that none is missing.
   claim every screen: Int, item: Int {
@@ -35,8 +39,24 @@ pub fn group_items(program: Module, screens: [Screen]) -> Grouping {
   (sets, of_component) = classify(graph, proof_only(program.links), screens)
   var groups = sets.map(words => Group { screens: screens_in(words), bytes: 0 })
   of_item = graph.of_item.map(component => of_component[component])
-  for id, item in program.items { groups[of_item[id]].bytes += item.record.size }
+  count_bytes(program, of_item, edit groups)
   Grouping { groups, of_item }
+}
+
+fn count_bytes(program: Module, of_item: [u32], edit groups: [Group]) {
+  require of_item.size == program.items.size
+  proved require every group in groups { group.bytes == 0 }
+  claim totals.adds_up(program.sizes(), of_item, sizes_of(groups))
+  claim every id, group in groups { identical(group.screens, (old groups)[id].screens) }
+
+  for id, item in program.items {
+    invariant every done in 0..id { of_item[done] < groups.size }
+    invariant every at, group in groups {
+      group.bytes == totals.share(program.sizes(), of_item, id, at)
+    }
+
+    groups[of_item[id]].bytes += item.record.size
+  }
 }
 
 spec fn has_bit(word: u64, bit: Int) -> Bool { 0 <= bit < 64 and ((word >> bit) & 1) == 1 }

@@ -1,7 +1,10 @@
 // Keeps count of what merging costs each screen. Groups can only be merged through a Ledger, so no
 // choice of merges can break the allowance.
 import bitset { BitSet }
-import ./grouping { Group }
+import ./grouping { Group, sizes_of }
+import ./totals { total }
+
+data Merge { from: u32, into: u32 }
 
 // `groups` starts as a copy of `original`. A group that's merged into another is left empty.
 pub type Ledger {
@@ -9,6 +12,7 @@ pub type Ledger {
   pub readonly groups: List<Group>,
   pub readonly unused: List<Size>,  // for each screen
   pub readonly allowance: Size,
+  merges: List<Merge>,
 }
   claim every bytes in @unused { bytes <= @allowance }
 
@@ -17,12 +21,36 @@ pub type Ledger {
     download(@groups, screen) == download(@original, screen) + @unused[screen]
   }
 
+  // A group is as large as the original groups that the merges have moved into it.
+  claim @groups.size == @original.size
+  claim every merge in @merges { merge.into < @groups.size }
+  claim every host, group in @groups {
+    group.bytes == total(sizes_of(@original), id => host_after(@merges, id) == host)
+  }
+
 pub spec fn download(groups: [Group], screen: Int) -> Int {
   groups.sum(group => if group.screens.has(screen) { group.bytes } else { 0 })
 }
 
+// Where a group ends up after these merges.
+spec fn host_after(merges: [Merge], group: Int) -> Int {
+  claim result == group or any merge in merges { merge.into == result }
+
+  first = merges.first() else return group
+  host_after(merges[1..], if group == first.from { first.into } else { group })
+}
+
+proof fn one_more_merge(merges: [Merge], last: Merge, group: Int) {
+  claim host_after(merges + [last], group)
+    == if host_after(merges, group) == last.from { last.into } else { host_after(merges, group) }
+
+  if merges.first() is some(first) {
+    one_more_merge(merges[1..], last, if group == first.from { first.into } else { group })
+  }
+}
+
 pub fn Ledger.new(groups: [Group], screen_count: Size, allowance: Size) -> Ledger {
-  Ledger { original: groups, groups, unused: List.filled(screen_count, 0), allowance }
+  Ledger { original: groups, groups, unused: List.filled(screen_count, 0), allowance, merges: [] }
 }
 
 // Returns how many more unused bytes the screen may gain.
@@ -50,9 +78,11 @@ pub fn Ledger.can_merge(self, a: Size, b: Size) -> Bool {
   every screen in 0..@unused.size { gain(@groups[a], @groups[b], screen) <= @room(screen) }
 }
 
-pub fn Ledger.merge(edit self, from: Size, into: Size) {
+pub fn Ledger.merge(edit self, from: u32, into: u32) {
   require from != into, from < @groups.size, into < @groups.size
   proved require @has_room(from, into)
+  claim identical(@original, old @original) and @allowance == old @allowance
+  claim @unused.size == old @unused.size
 
   for screen in 0..@unused.size {
     @unused[screen] += gain(@groups[from], @groups[into], screen)
@@ -61,4 +91,28 @@ pub fn Ledger.merge(edit self, from: Size, into: Size) {
   absorbed = replace(edit @groups[from], Group { screens: BitSet.new(), bytes: 0 })
   @groups[into].screens.add_all(absorbed.screens)
   @groups[into].bytes += absorbed.bytes
+  prove every id in 0..@groups.size {
+    host_after(@merges + [Merge { from, into }], id)
+      == if host_after(@merges, id) == from { into } else { host_after(@merges, id) }
+  } by {
+    one_more_merge(@merges, Merge { from, into }, id)
+  }
+
+  @merges.push(Merge { from, into })
+}
+
+// Returns, for each original group, the group that now holds it.
+pub fn Ledger.hosts(self) -> List<u32> {
+  claim totals.adds_up(sizes_of(@original), result, sizes_of(@groups))
+
+  // A group's host may itself have been merged later, so the last merges are followed first.
+  var host = List.filled_by(@groups.size, id => u32(id))
+  for at, merge in reverse @merges {
+    invariant host.size == @groups.size
+    invariant every id in 0..host.size { host[id] == host_after(@merges[at..], id) }
+
+    host[merge.from] = host[merge.into]
+  }
+
+  host
 }

@@ -16,16 +16,16 @@ pub data Limits {
   allowance: Size,  // the unused bytes that each screen may gain, over all merges
 }
 
-// `host` has, for each original group, the group of the ledger that now holds it.
-pub data Merged { ledger: Ledger, host: List<u32> }
-
 // Once a partner has been found, only this many of the nearest groups are tried for a better one.
 const search_window = 512
 
-pub fn merge_small(groups: [Group], screen_count: Size, limits: Limits) -> Merged {
+pub fn merge_small(groups: [Group], screen_count: Size, limits: Limits) -> Ledger {
+  claim identical(result.original, groups)
+  claim result.unused.size == screen_count and result.allowance == limits.allowance
+
   var book = Ledger.new(groups, screen_count, limits.allowance)
   var roomy_screens = List.filled_by(screen_count, screen => Size(screen))
-  var small = Heap<(Size, u32)>(), merges = List<(u32, u32)>()
+  var small = Heap<(Size, u32)>()
 
   // In this order, groups with similar screens tend to be near each other.
   var candidates = List.filled_by(groups.size, id => u32(id))
@@ -43,17 +43,13 @@ pub fn merge_small(groups: [Group], screen_count: Size, limits: Limits) -> Merge
     roomy_screens.retain(screen => book.room(screen) >= bytes)
     if best_partner(book, peers, id) is some(partner) {
       book.merge(id, partner)
-      merges.push((id, partner))
       small.push((book.groups[partner].bytes, partner), is_before)
     }
 
     peers.remove(id)
   }
 
-  // A partner may itself have been merged later, so the last merges are followed first.
-  var host = List.filled_by(groups.size, id => u32(id))
-  for (id, partner) in reverse merges { host[id] = host[partner] }
-  Merged { ledger: book, host }
+  book
 }
 
 fn is_before(a: (Size, u32), b: (Size, u32)) -> Bool { a < b }

@@ -4,7 +4,7 @@ import random
 fn group(screens: [Size], bytes: Size) -> Group { Group { screens: BitSet.of(screens), bytes } }
 
 fn hosts(groups: [Group], allowance: Size) -> List<u32> {
-  merge_small(groups, 5, Limits { min_bytes: 100, allowance }).host
+  merge_small(groups, 5, Limits { min_bytes: 100, allowance }).hosts()
 }
 
 test "a small group joins the partner that wastes the least" {
@@ -34,7 +34,7 @@ test "a partner is found however far beyond the search window it is" {
   })
 
   groups.push(group([1, 12], 100))
-  expect merge_small(groups, 13, Limits { min_bytes: 2, allowance: 1 }).host[0] == 1024
+  expect merge_small(groups, 13, Limits { min_bytes: 2, allowance: 1 }).hosts()[0] == 1024
 }
 
 // Returns what a screen downloads and doesn't need, if each group goes where `host` says.
@@ -62,15 +62,15 @@ test "no screen is over its allowance, and no group stays small if a merge would
   limits = Limits { min_bytes: rng.below(80), allowance: rng.below(120) }
   merged = merge_small(groups, screen_count, limits)
   for screen in 0..screen_count {
-    expect merged.ledger.unused[screen] == plain_unused(groups, merged.host, screen)
-    expect merged.ledger.unused[screen] <= limits.allowance
+    expect merged.unused[screen] == plain_unused(groups, merged.hosts(), screen)
+    expect merged.unused[screen] <= limits.allowance
   }
 
-  for id, small in merged.ledger.groups {
+  for id, small in merged.groups {
     if small.bytes >= limits.min_bytes { continue }
-    for partner, other in merged.ledger.groups {
+    for partner, other in merged.groups {
       if partner == id or not small.screens.has_any(other.screens) { continue }
-      host = merged.host.map(at => if at == id { u32(partner) } else { at })
+      host = merged.hosts().map(at => if at == id { u32(partner) } else { at })
       expect later_screens.any(screen => plain_unused(groups, host, screen) > limits.allowance)
     }
   }

@@ -1,11 +1,15 @@
 // Decides which chunk each item goes in, and which chunks each screen loads.
+part proofs/plan
+
 import bitset { BitSet }
 import ./binary { Module }
 import ./bytecode { ItemId }
 import ./coverage
-import ./grouping { Group }
+import ./grouping { Group, Grouping, sizes_of }
+import ./ledger { Ledger }
 import ./merging { Limits }
 import ./screens { Screen, needs }
+import ./totals { total }
 
 // Chunk 0 is the first download. If there are items that no screen needs, they're in the last.
 pub data Plan {
@@ -29,35 +33,106 @@ pub fn make(program: Module, screens: [Screen], min_chunk_bytes: Size, allowance
   // Every item, and so every variable, is in its chunk once, and in no other.
   claim result.chunk_of.size == program.items.size
   claim is_placed(result.chunk_of, result.chunks)
-  claim every bytes in result.unused { bytes <= allowance }
+
+  // A screen's count is the size of all that it loads and can't reach, and is within the allowance.
+  claim result.unused.size == result.loads.size == screens.size
+  claim every screen, bytes in result.unused {
+    bytes == result.unreached_bytes(program, screens, screen) and bytes <= allowance
+  }
 
   grouped = grouping.group_items(program, screens)
   limits = Limits { min_bytes: min_chunk_bytes - binary.chunk_header_size, allowance }
-  merged = merging.merge_small(grouped.groups, screens.size, limits)
-  groups = merged.ledger.groups
+  book = merging.merge_small(grouped.groups, screens.size, limits)
+  host = book.hosts()
 
-  survivors = chunk_order(groups)
-  var number = List.filled(groups.size, u32(0)), loads = List.filled(screens.size, BitSet.new())
-  for chunk, group in survivors {
-    number[group] = u32(chunk)
-    for screen in groups[group].screens.iter() { loads[screen].add(chunk) }
-  }
-
-  chunk_of_group = merged.host.map(group => number[group])
+  survivors = chunk_order(book.groups)
+  (number, loads) = number_chunks(book.groups, survivors, screens.size)
+  chunk_of_group = host.map(group => number[group])
   if not coverage.is_covered(program.links, screens, grouped, chunk_of_group, loads) {
     panic("a loading list misses something that its screen can reach")
   }
 
   chunk_of = grouped.of_item.map(group => chunk_of_group[group])
-  Plan { chunks: place(chunk_of, survivors.size), chunk_of, loads, unused: merged.ledger.unused }
+  plan = Plan { chunks: place(chunk_of, survivors.size), chunk_of, loads, unused: copy book.unused }
+  proof holders_have_bytes(program, grouped, host, book.groups)
+  prove every screen, bytes in plan.unused {
+    bytes == plan.unreached_bytes(program, screens, screen)
+  } by {
+    count_is_exact(program, screens, grouped, book, host, plan, screen)
+  }
+
+  plan
+}
+
+// The records in a screen's chunks that neither it nor the first screen can reach.
+pub spec fn Plan.unreached_bytes(self, program: Module, screens: [Screen], screen: Int) -> Int {
+  total(
+    program.sizes(),
+    item => @is_loaded(screen, item) and not needs(program.links, screens, screen, item),
+  )
+}
+
+pub spec fn Plan.is_loaded(self, screen: Int, item: Int) -> Bool {
+  0 <= screen < @loads.size and 0 <= item < @chunk_of.size and @loads[screen].has(@chunk_of[item])
+}
+
+spec fn serves(groups: [Group], group: Int, screen: Int) -> Bool {
+  0 <= group < groups.size and groups[group].screens.has(screen)
 }
 
 // Lists the groups that weren't merged away, with those that the most screens need first.
 fn chunk_order(groups: [Group]) -> List<Size> {
+  claim every group in 0..groups.size {
+    if groups[group].bytes > 0 { result.has(Size(group)) }
+  }
+
   var survivors = List.filled_by(groups.size, id => Size(id))
   survivors.retain(id => groups[id].bytes > 0)
   survivors.sort_by_int(id => -groups[id].screens.count())
   survivors
+}
+
+// Returns each group's position among the survivors, and the positions that each screen loads.
+fn number_chunks(
+  groups: [Group],
+  survivors: [Size],
+  screen_count: Size,
+) -> (List<u32>, List<BitSet>) {
+  claim result.0.size == groups.size and result.1.size == screen_count
+  claim every group in survivors {
+    group < groups.size and every screen, load in result.1 {
+      load.has(result.0[group]) == groups[group].screens.has(screen)
+    }
+  }
+
+  var number = List.filled(groups.size, u32(0)), loads = List.filled(screen_count, BitSet.new())
+  for chunk, group in survivors {
+    invariant number.size == groups.size and loads.size == screen_count
+    invariant every done in survivors[..chunk] {
+      done < groups.size and number[done] < chunk and survivors[number[done]] == done
+    }
+
+    invariant every screen, load in loads {
+      every done: Int {
+        load.has(done) == (0 <= done < chunk and serves(groups, survivors[done], screen))
+      }
+    }
+
+    number[group] = u32(chunk)
+    add_chunk(edit loads, groups[group].screens.list(), chunk)
+  }
+
+  (number, loads)
+}
+
+fn add_chunk(edit loads: [BitSet], screens: [Size], chunk: Size) {
+  claim every screen, load in loads {
+    every n: Int {
+      load.has(n) == ((old loads)[screen].has(n) or (n == chunk and screens.has(Size(screen))))
+    }
+  }
+
+  for screen in screens { loads[screen].add(chunk) }
 }
 
 spec fn is_placed(chunk_of: [u32], chunks: [List<ItemId>]) -> Bool {
