@@ -1,5 +1,5 @@
 // Keeps count of what merging costs each screen. Groups can only be merged through a Ledger, so no
-// choice of merges can break the allowance.
+// choice of merges can break the allowance, or add a byte to the first download.
 import bitset { BitSet }
 import ./grouping { Group, sizes_of }
 import ./totals { total }
@@ -14,7 +14,7 @@ pub type Ledger {
   pub readonly allowance: Size,
   merges: List<Merge>,
 }
-  claim every bytes in @unused { bytes <= @allowance }
+  claim every screen, bytes in @unused { bytes <= allowed(screen, @allowance) }
 
   // A screen's count is exactly what the merges have added to its download.
   claim every screen in 0..@unused.size {
@@ -27,6 +27,11 @@ pub type Ledger {
   claim every host, group in @groups {
     group.bytes == total(sizes_of(@original), id => host_after(@merges, id) == host)
   }
+
+// The first screen may gain nothing, whatever the allowance.
+pub spec fn allowed(screen: Int, allowance: Int) -> Int {
+  if screen == 0 { 0 } else { allowance }
+}
 
 pub spec fn download(groups: [Group], screen: Int) -> Int {
   groups.sum(group => if group.screens.has(screen) { group.bytes } else { 0 })
@@ -54,7 +59,9 @@ pub fn Ledger.new(groups: [Group], screen_count: Size, allowance: Size) -> Ledge
 }
 
 // Returns how many more unused bytes the screen may gain.
-pub fn Ledger.room(self, screen: Size) -> Int { @allowance - @unused[screen] }
+pub fn Ledger.room(self, screen: Size) -> Int {
+  if screen == 0 { 0 } else { @allowance - @unused[screen] }
+}
 
 // Returns the bytes that a screen would gain if the two groups became one.
 fn gain(a: Group, b: Group, screen: Int) -> Size {
@@ -67,7 +74,7 @@ pub spec fn Ledger.has_room(self, a: Int, b: Int) -> Bool {
   opaque
 
   0 <= a < @groups.size and 0 <= b < @groups.size and every screen in 0..@unused.size {
-    @unused[screen] + gain(@groups[a], @groups[b], screen) <= @allowance
+    @unused[screen] + gain(@groups[a], @groups[b], screen) <= allowed(screen, @allowance)
   }
 }
 

@@ -30,6 +30,12 @@ pub fn make(program: Module, screens: [Screen], min_chunk_bytes: Size, allowance
     }
   }
 
+  // The first download is chunk 0. It has just what the first screen can reach.
+  claim screens.size > 0 and every chunk: Int { result.loads[0].has(chunk) == (chunk == 0) }
+  claim every item, chunk in result.chunk_of {
+    (chunk == 0) == program.links.reaches(screens[0].entries, item)
+  }
+
   // Every item, and so every variable, is in its chunk once, and in no other.
   claim result.chunk_of.size == program.items.size
   claim is_placed(result.chunk_of, result.chunks)
@@ -52,6 +58,8 @@ pub fn make(program: Module, screens: [Screen], min_chunk_bytes: Size, allowance
     panic("a loading list misses something that its screen can reach")
   }
 
+  if loads[0].list() != [0] { panic("the first screen doesn't load just the first chunk") }
+
   chunk_of = grouped.of_item.map(group => chunk_of_group[group])
   plan = Plan { chunks: place(chunk_of, survivors.size), chunk_of, loads, unused: copy book.unused }
   proof holders_have_bytes(program, grouped, host, book.groups)
@@ -61,6 +69,7 @@ pub fn make(program: Module, screens: [Screen], min_chunk_bytes: Size, allowance
     count_is_exact(program, screens, grouped, book, host, plan, screen)
   }
 
+  proof first_has_no_extra(program, screens, plan)
   plan
 }
 

@@ -26,6 +26,11 @@ pub proof fn split(
   claim total(sizes, whole) == total(sizes, some_of) + total(sizes, rest)
 }
 
+pub proof fn none_picked(sizes: [Int], picks: fn(Int) -> Bool) {
+  require total(sizes, picks) == 0, every size in sizes { size > 0 }
+  claim every at in 0..sizes.size { not picks(at) }
+}
+
 pub proof fn within_subtotal(sizes: [Int], bucket_of: [u32], subtotals: [Int]) {
   require adds_up(sizes, bucket_of, subtotals), every size in sizes { size >= 0 }
   claim bucket_of.size == sizes.size

@@ -96,3 +96,16 @@ proof fn holders_have_bytes(program: Module, grouped: Grouping, host: [u32], mer
   totals.within_subtotal(program.sizes(), grouped.of_item, sizes_of(grouped.groups))
   totals.within_subtotal(sizes_of(grouped.groups), host, sizes_of(merged))
 }
+
+proof fn first_has_no_extra(program: Module, screens: [Screen], plan: Plan) {
+  require screens.size > 0, plan.unreached_bytes(program, screens, 0) == 0
+  claim every item in 0..program.items.size {
+    needs(program.links, screens, 0, item) == program.links.reaches(screens[0].entries, item)
+      and if plan.is_loaded(0, item) { needs(program.links, screens, 0, item) }
+  }
+
+  totals.none_picked(
+    program.sizes(),
+    item => plan.is_loaded(0, item) and not needs(program.links, screens, 0, item),
+  )
+}
