@@ -6,6 +6,7 @@
 must not panic
 
 import leb128
+import ./plain
 
 // The bytes in a link.
 pub type Width = Int where 1 <= it <= 4
@@ -80,6 +81,12 @@ pub table capacity(width: Width) -> Int {
 // Reads the instruction at `at`. Returns none if its opcode is unknown or its operand is cut short.
 pub inline fn read(code: [u8], at: Size, width: Width) -> Instruction? {
   claim if result is some(instruction) { at < instruction.end <= code.size }
+  claim (result is not none) == plain.is_whole(code, at, width)
+  claim if result is some(instruction) {
+    instruction.op == plain.op_at(code, at)
+      and instruction.argument == plain.argument_at(code, at, width)
+      and instruction.end == at + plain.size_at(code, at, width)
+  }
 
   op = try Op.all.get(try code.get(at))
   var end: Int = at + 1
@@ -105,6 +112,11 @@ pub fn instructions(code: [u8], width: Width) -> List<(Size, Instruction)> {
 }
 
 inline fn read_fixed(code: [u8], edit at: Int, width: Width) -> Int? {
+  claim (result is not none) == (0 <= old at <= code.size - width)
+  claim if result is some(value) {
+    value == plain.fixed_at(code, old at, width) and at == old at + width
+  }
+
   if not 0 <= at <= code.size - width { return none }
   var value = u32(0)
   for i in 0..width { value |= u32(code[at + i]) <<% (8 * i) }
@@ -114,7 +126,8 @@ inline fn read_fixed(code: [u8], edit at: Int, width: Width) -> Int? {
 
 // Fills a link or an offset with a number, lowest byte first.
 pub inline fn store_fixed(edit field: [u8], value: u32) {
-  require field.size <= 4
+  require 1 <= field.size <= 4
+  claim if value < capacity(field.size) { plain.fixed_at(field, 0, field.size) == value }
 
   bytes = value.le_bytes()
   for i in 0..field.size { field[i] = bytes[i] }
