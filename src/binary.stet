@@ -6,9 +6,12 @@
 //   name     size, then letters, digits, `_` and `.`
 must not panic
 
+part proofs/binary
+
 import cursor
 import ./bytecode { ItemId, Kind, Width }
 import ./graph { Link, Links }
+import ./plain { argument_at, is_link, is_start, op_at }
 
 const module_magic = "BCM1"
 const chunk_magic = "BCC1"
@@ -18,8 +21,97 @@ pub const name_chars = ascii_set_where(c => c is 'a'..='z' | 'A'..='Z' | '0'..='
 // `record` is all of the item's bytes in its file, and ends with `body`.
 pub data Item { kind: Kind, record: [u8], body: [u8] } where body.size < record.size
 
-pub data Module { width: Width, items: List<Item>, names: List<Str>, links: Links }
-  where links.starts.size == items.size + 1
+pub type Module {
+  pub readonly width: Width,
+  pub readonly items: List<Item>,
+  pub readonly names: List<Str>,
+  pub readonly links: Links,
+} where links.starts.size == items.size + 1
+  // The table of links has every call and reference in the bytes, and nothing else.
+  claim is_table_of(@items, @width, @links)
+  claim is_complete(@items, @width, @links)
+
+  // Those are the only ways in which the code can name an item.
+  claim every item in @items { is_sound(item.code(), @width, @items.size, false) }
+  claim @items.size <= bytecode.capacity(@width)
+
+// An item's instructions. A text has none, whatever its bytes look like.
+pub spec fn Item.code(self) -> [u8] {
+  if @kind is :text { [] } else { @body }
+}
+
+pub spec fn is_complete(items: [Item], width: Width, links: Links) -> Bool {
+  opaque
+
+  every from, item in items {
+    every to: Int {
+      links.names(from, to) == plain.mentions(item.code(), width, to)
+    }
+  }
+}
+
+pub spec fn is_table_of(items: [Item], width: Width, links: Links) -> Bool {
+  opaque
+
+  links.starts.size == items.size + 1 and every id, item in items {
+    links.starts[id] <= links.starts[id + 1] <= links.all.size
+      and are_links_of(
+        item.code(),
+        width,
+        links.all[links.starts[id]..links.starts[id + 1]],
+        item.code().size,
+      )
+  }
+}
+
+// Whether these are the links that start before `end`, in order.
+pub spec fn are_links_of(code: [u8], width: Width, links: [Link], end: Int) -> Bool {
+  opaque
+
+  (every link in links {
+    link.site < end
+      and is_link(code, link.site, width)
+      and argument_at(code, link.site, width) == link.target
+  })
+    and (every late in 0..links.size {
+      every early in 0..late { links[early].site < links[late].site }
+    })
+    and every at in 0..end {
+      if is_link(code, at, width) {
+        any link in links { link.site == at }
+      }
+    }
+}
+
+// Whether every instruction is whole, every link is to an item that exists, and every jump lands on
+// an instruction or at the end.
+pub spec fn is_sound(code: [u8], width: Width, item_count: Int, allows_imports: Bool) -> Bool {
+  opaque
+
+  every at in 0..code.size {
+    if is_start(code, at, width) {
+      is_allowed(code, at, width, item_count, allows_imports)
+        and if op_at(code, at) is some(:jump | :jump_if_zero) {
+          destination = argument_at(code, at, width)
+          destination == code.size or is_start(code, destination, width)
+        }
+    }
+  }
+}
+
+pub spec fn is_allowed(
+  code: [u8],
+  at: Int,
+  width: Width,
+  item_count: Int,
+  allows_imports: Bool,
+) -> Bool {
+  plain.is_whole(code, at, width) and match op_at(code, at) {
+    some(:call | :ref) => argument_at(code, at, width) < item_count
+    some(:call_import | :ref_import) => allows_imports
+    else => true
+  }
+}
 
 pub spec fn Module.sizes(self) -> [Int] { @items.map(item => Int(item.record.size)) }
 
@@ -82,6 +174,7 @@ pub fn decode_module(file: [u8]) -> Module fails Damaged {
       fail Damaged { fault: :trailing_bytes, offset: input.position() }
     }
 
+    proof table_is_complete(items, width, checker.links)
     Module { width, items, names, links: take checker.links }
   } catch cursor.Error(e) {
     fail damage_of(e)
@@ -127,12 +220,20 @@ fn read_header(edit input: cursor.Cursor, magic: Str) -> (Width, u32) {
 }
 
 fn read_items(edit input: cursor.Cursor, edit checker: Checker) -> List<Item> {
+  proved require checker.links.starts == [0] and checker.links.all.is_empty()
   claim if succeeds {
     checker.links.starts.size == old checker.links.starts.size + result.size
   }
 
+  claim if succeeds {
+    result.size == checker.item_count and checker.has_checked(result)
+  }
+
   var items = List<Item>()
-  for _ in 0..checker.item_count {
+  for id in 0..checker.item_count {
+    invariant items.size == id and checker.has_checked(items)
+
+    spec before = checker
     offset = input.position()
     rest = input.rest
     kind = Kind.all.get(input.u8()) else fail Damaged { fault: :bad_kind, offset }
@@ -142,7 +243,9 @@ fn read_items(edit input: cursor.Cursor, edit checker: Checker) -> List<Item> {
       fail Damaged { fault: e.fault, offset: input.position() - body.size + e.site }
     }
 
-    items.push(Item { kind, record: rest[..rest.size - input.rest.size], body })
+    item = Item { kind, record: rest[..rest.size - input.rest.size], body }
+    proof table_grows(items, item, checker.width, before.links, checker.links)
+    items.push(item)
   }
 
   items
@@ -167,8 +270,27 @@ type Checker {
 
 data BadBody { fault: Fault, site: u32 }
 
+spec fn Checker.has_checked(self, items: [Item]) -> Bool {
+  is_table_of(items, @width, @links)
+    and @links.starts.last() == @links.all.size
+    and every item in items { is_sound(item.code(), @width, @item_count, @allows_imports) }
+}
+
+// Whether `after` is `before` and then the links of this code.
+spec fn adds_links(before: [Link], after: [Link], code: [u8], width: Width, end: Int) -> Bool {
+  before.size <= after.size
+    and after[..before.size] == before
+    and are_links_of(code, width, after[before.size..], end)
+}
+
 fn Checker.check(edit self, kind: Kind, body: [u8]) fails BadBody {
   require body.size <= u32.max_value()
+  claim if succeeds {
+    code = if kind is :text { body[..0] } else { body }
+    @links.starts == old @links.starts + [@links.all.size]
+      and adds_links(old @links.all, @links.all, code, @width, code.size)
+      and is_sound(code, @width, @item_count, @allows_imports)
+  }
 
   if kind is not :text { @check_instructions(kind, body) }
   @links.starts.push(@links.all.size)
@@ -176,11 +298,29 @@ fn Checker.check(edit self, kind: Kind, body: [u8]) fails BadBody {
 
 fn Checker.check_instructions(edit self, kind: Kind, body: [u8]) fails BadBody {
   require body.size <= u32.max_value()
+  claim if succeeds {
+    adds_links(old @links.all, @links.all, body, @width, body.size)
+  }
+
+  claim if succeeds { is_sound(body, @width, @item_count, @allows_imports) }
 
   @sites.clear()
   @jumps.clear()
   var at: Size = 0
   while at < body.size {
+    invariant at <= body.size and plain.start_of(body, at, @width) == at
+    invariant adds_links(old @links.all, @links.all, body, @width, at)
+    invariant every site in @sites { is_start(body, site, @width) }
+    invariant every site in 0..at {
+      if is_start(body, site, @width) {
+        is_allowed(body, site, @width, @item_count, @allows_imports)
+          and if op_at(body, site) is some(:jump | :jump_if_zero) {
+            any jump in @jumps { jump.1 == argument_at(body, site, @width) }
+          }
+      }
+    }
+
+    proof plain.spans(body, at, @width)
     site = u32(at)
     next = bytecode.read(body, at, @width) else fail BadBody { fault: :bad_instruction, site }
     if kind is not :function and not next.op.is_cell { fail BadBody { fault: :not_a_cell, site } }

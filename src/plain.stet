@@ -45,3 +45,49 @@ pub spec fn is_whole(code: [u8], at: Int, width: Width) -> Bool {
     and at + size_at(code, at, width) <= code.size
     and (op.operand is :nothing or size_at(code, at, width) > 1)
 }
+
+// Where the instruction that has byte `at` starts, if the body is read from its beginning.
+pub spec fn start_of(code: [u8], at: Int, width: Width) -> Int {
+  opaque
+
+  claim 0 <= result <= max(at, 0) and at < result + size_at(code, result, width)
+
+  if at <= 0 { return 0 }
+  start = start_of(code, at - 1, width)
+  if start + size_at(code, start, width) == at { at } else { start }
+}
+
+pub spec fn is_start(code: [u8], at: Int, width: Width) -> Bool {
+  0 <= at < code.size and start_of(code, at, width) == at
+}
+
+// Whether an instruction starts at `at`, and is a call or a reference.
+pub spec fn is_link(code: [u8], at: Int, width: Width) -> Bool {
+  is_start(code, at, width) and op_at(code, at) is some(:call | :ref)
+}
+
+// Whether the body has a call of this item, or a reference to it.
+pub spec fn mentions(code: [u8], width: Width, item: Int) -> Bool {
+  any at in 0..code.size {
+    is_link(code, at, width) and argument_at(code, at, width) == item
+  }
+}
+
+// The next instruction starts where this one ends, and none starts in between.
+pub proof fn spans(code: [u8], start: Int, width: Width) {
+  require start >= 0, start_of(code, start, width) == start
+  claim every at in start..start + size_at(code, start, width) {
+    start_of(code, at, width) == start
+  }
+
+  claim start_of(code, start + size_at(code, start, width), width)
+    == start + size_at(code, start, width)
+
+  prove every at in start..start + size_at(code, start, width) {
+    start_of(code, at, width) == start
+  } by {
+    unfold start_of(code, at, width)
+  }
+
+  unfold start_of(code, start + size_at(code, start, width), width)
+}
