@@ -12,9 +12,11 @@ import cursor
 import ./bytecode { ItemId, Kind, Width }
 import ./graph { Link, Links }
 import ./plain { argument_at, is_link, is_start, op_at }
+import ./records
 
 const module_magic = "BCM1"
 const chunk_magic = "BCC1"
+const module_header_size = 9
 pub const chunk_header_size = 13
 pub const name_chars = ascii_set_where(c => c is 'a'..='z' | 'A'..='Z' | '0'..='9' | '_' | '.')
 
@@ -27,6 +29,8 @@ pub type Module {
   pub readonly names: List<Str>,
   pub readonly links: Links,
 } where links.starts.size == items.size + 1
+  claim every item in @items { item.is_as_recorded() }
+
   // The table of links has every call and reference in the bytes, and nothing else.
   claim is_table_of(@items, @width, @links)
   claim is_complete(@items, @width, @links)
@@ -34,6 +38,24 @@ pub type Module {
   // Those are the only ways in which the code can name an item.
   claim every item in @items { is_sound(item.code(), @width, @items.size, false) }
   claim @items.size <= bytecode.capacity(@width)
+
+// Whether the item's kind and body are those in its record.
+pub spec fn Item.is_as_recorded(self) -> Bool {
+  opaque
+
+  records.is_record(@record) and @record[0] == Int(@kind) and @body == records.body_of(@record)
+}
+
+pub spec fn records_of(items: [Item]) -> List<List<u8>> { items.map(item => item.record) }
+
+// Whether the file starts with the header of such a chunk.
+pub spec fn has_header(file: [u8], width: Int, item_count: Int, first_id: Int) -> Bool {
+  file.size >= chunk_header_size
+    and file[..4] == chunk_magic.bytes
+    and file[4] == width
+    and plain.fixed_at(file, 5, 4) == item_count
+    and plain.fixed_at(file, 9, 4) == first_id
+}
 
 // An item's instructions. A text has none, whatever its bytes look like.
 pub spec fn Item.code(self) -> [u8] {
@@ -148,7 +170,7 @@ pub fn put_module_header(edit out: List<u8>, width: Width, item_count: u32) {
 }
 
 pub fn chunk_header(width: Width, item_count: u32, first_id: ItemId) -> List<u8> {
-  claim result.size == chunk_header_size
+  claim result.size == chunk_header_size and has_header(result, width, item_count, first_id)
 
   var header = copy chunk_magic.bytes
   header.push(u8(width))
@@ -163,6 +185,14 @@ pub fn put_record(edit out: List<u8>, kind: Kind, body: [u8]) {
 }
 
 pub fn decode_module(file: [u8]) -> Module fails Damaged {
+  // The items are the file's records: all of them, in order.
+  claim if succeeds {
+    file.size >= module_header_size
+      and result.width == file[4]
+      and result.items.size == plain.fixed_at(file, 5, 4)
+      and records.joined(records_of(result.items)).is_prefix_of(file[module_header_size..])
+  }
+
   var input = cursor.new(file)
   {
     (width, item_count) = read_header(edit input, module_magic)
@@ -182,6 +212,13 @@ pub fn decode_module(file: [u8]) -> Module fails Damaged {
 }
 
 pub fn decode_chunk(file: [u8]) -> Chunk fails Damaged {
+  // The items are the file's records: all of them, in order.
+  claim if succeeds {
+    has_header(file, result.width, result.items.size, result.first_id)
+      and records_of(result.items) == records.all_in(file[chunk_header_size..])
+      and every item in result.items { item.is_as_recorded() }
+  }
+
   var input = cursor.new(file)
   {
     (width, item_count) = read_header(edit input, chunk_magic)
@@ -189,6 +226,7 @@ pub fn decode_chunk(file: [u8]) -> Chunk fails Damaged {
     var checker = Checker { width, item_count, allows_imports: true }
     items = read_items(edit input, edit checker)
     expect_end(input)
+    proof records.read_back(records_of(items))
     Chunk { width, first_id, items }
   } catch cursor.Error(e) {
     fail damage_of(e)
@@ -206,6 +244,17 @@ fn damage_of(e: cursor.Error) -> Damaged {
 }
 
 fn read_header(edit input: cursor.Cursor, magic: Str) -> (Width, u32) {
+  require magic.size == 4
+  claim if succeeds {
+    start = old input.rest
+    start.size >= 9
+      and start[..4] == magic.bytes
+      and result.0 == start[4]
+      and result.1 == plain.fixed_at(start, 5, 4)
+      and result.1 <= bytecode.capacity(result.0)
+      and input.rest == start[9..]
+  }
+
   if not input.rest.starts_with(magic) { fail Damaged { fault: :wrong_magic, offset: 0 } }
   _ = input.bytes(magic.size)
   width = Width.of(input.u8()) else fail Damaged { fault: :bad_width, offset: magic.size }
@@ -229,9 +278,16 @@ fn read_items(edit input: cursor.Cursor, edit checker: Checker) -> List<Item> {
     result.size == checker.item_count and checker.has_checked(result)
   }
 
+  claim if succeeds {
+    old input.rest == records.joined(records_of(result)) + input.rest
+      and every item in result { item.is_as_recorded() }
+  }
+
   var items = List<Item>()
   for id in 0..checker.item_count {
     invariant items.size == id and checker.has_checked(items)
+    invariant old input.rest == records.joined(records_of(items)) + input.rest
+    invariant every item in items { item.is_as_recorded() }
 
     spec before = checker
     offset = input.position()
@@ -244,6 +300,7 @@ fn read_items(edit input: cursor.Cursor, edit checker: Checker) -> List<Item> {
     }
 
     item = Item { kind, record: rest[..rest.size - input.rest.size], body }
+    prove item.is_as_recorded() by { records.same_head(rest, item.record) }
     proof table_grows(items, item, checker.width, before.links, checker.links)
     items.push(item)
   }
