@@ -4,26 +4,99 @@
 // an id, of the same width as the link that it replaces, and a chunk needs no table of imports or
 // exports. The loader binds an import when it's used, so a merged chunk can hold code whose imports
 // the current screen never loads.
+part proofs/linker
+
 import ./binary { Module }
-import ./bytecode { ItemId, Op }
+import ./bytecode { ItemId, Op, Width }
+import ./graph { Link }
+import ./plain { argument_at, is_link, is_start, is_whole, op_at, size_at, start_of }
 
 // `new_id` has, for each item of the module, the id by which chunks import it.
 pub data Linked { files: List<List<u8>>, new_id: List<ItemId> }
 
-// Each of the module's items has to be in just one of `chunks`.
+// Whether each of this many items has just one place in the chunks, which hold nothing else.
+pub spec fn is_division(chunks: [List<ItemId>], item_count: Int) -> Bool {
+  opaque
+
+  chunks.sum(members => members.size) == item_count
+    and (every item in 0..item_count {
+      any members in chunks {
+        any member in members { member == item }
+      }
+    })
+    and every chunk, members in chunks {
+      every slot, item in members {
+        item < item_count and every other_chunk, others in chunks {
+          every other_slot, other in others {
+            other != item or (other_chunk == chunk and other_slot == slot)
+          }
+        }
+      }
+    }
+}
+
+// A chunk's ids follow those of the chunks before it.
+pub spec fn first_id_of(chunks: [List<ItemId>], chunk: Int) -> Int {
+  require 0 <= chunk <= chunks.size
+
+  chunks[..chunk].sum(members => members.size)
+}
+
+// Whether each item's id is its chunk's first id plus its place there.
+pub spec fn is_numbered(chunks: [List<ItemId>], new_id: [ItemId], count: Int) -> Bool {
+  every chunk in 0..min(count, chunks.size) {
+    every slot, item in chunks[chunk] {
+      item < new_id.size and new_id[item] == first_id_of(chunks, chunk) + slot
+    }
+  }
+}
+
 pub fn link(program: Module, chunks: [List<ItemId>]) -> Linked {
-  var new_id = List.filled(program.items.size, u32(0)), first_ids = List<ItemId>(), next = u32(0)
-  for members in chunks {
+  proved require is_division(chunks, program.items.size)
+
+  // Every item gets an id of its own.
+  claim result.new_id.size == program.items.size and is_numbered(chunks, result.new_id, chunks.size)
+  claim every late in 0..result.new_id.size {
+    every early in 0..late { result.new_id[early] != result.new_id[late] }
+  }
+
+  (new_id, first_ids) = number(chunks, program.items.size)
+  proof ids_differ(chunks, new_id)
+  files = List.filled_by(chunks.size, n => encode_chunk(program, chunks[n], first_ids[n], new_id))
+  Linked { files, new_id }
+}
+
+// Returns each item's new id, and each chunk's first.
+fn number(chunks: [List<ItemId>], item_count: Size) -> (List<ItemId>, List<ItemId>) {
+  proved require is_division(chunks, item_count)
+  claim result.0.size == item_count and is_numbered(chunks, result.0, chunks.size)
+  claim result.1.size == chunks.size
+    and every chunk, id in result.1 { id == first_id_of(chunks, chunk) }
+
+  var new_id = List.filled(item_count, u32(0)), first_ids = List<ItemId>(), next = u32(0)
+  for chunk, members in chunks {
+    invariant new_id.size == item_count and is_numbered(chunks, new_id, chunk)
+    invariant next == first_id_of(chunks, chunk) and first_ids.size == chunk
+    invariant every done, id in first_ids { id == first_id_of(chunks, done) }
+
     first_ids.push(next)
-    for item in members {
+    for slot, item in members {
+      invariant new_id.size == item_count and is_numbered(chunks, new_id, chunk)
+      invariant next == first_id_of(chunks, chunk) + slot
+      invariant every done in 0..slot {
+        members[done] < item_count and new_id[members[done]] == first_id_of(chunks, chunk) + done
+      }
+
       new_id[item] = next
       next += 1
     }
   }
 
-  files = List.filled_by(chunks.size, n => encode_chunk(program, chunks[n], first_ids[n], new_id))
-  Linked { files, new_id }
+  (new_id, first_ids)
 }
+
+// The ids that a chunk provides.
+data Run { first_id: ItemId, count: Size }
 
 fn encode_chunk(
   program: Module,
@@ -31,23 +104,104 @@ fn encode_chunk(
   first_id: ItemId,
   new_id: [ItemId],
 ) -> List<u8> {
+  proved require new_id.size == program.items.size and every id in new_id { id < new_id.size }
+
   // Rewriting changes no item's size, so the sizes that merging worked with are the real ones.
   claim result.size == binary.chunk_header_size + members.sum(id => program.items[id].record.size)
 
   var file = binary.chunk_header(program.width, u32(members.size), first_id)
   file.reserve(members.sum(id => program.items[id].record.size))
+  run = Run { first_id, count: members.size }
   for id in members {
-    file.extend(program.items[id].record)
-    body_start = file.size - program.items[id].body.size
-    for old_link in program.links.of(id) {
-      at = body_start + old_link.site
-      (op, operand) = retarget(Op.all[file[at]], new_id[old_link.target], first_id, members.size)
-      file[at] = u8(Int(op))
-      bytecode.store_fixed(edit file[at + 1..at + 1 + program.width], operand)
+    item = program.items[id]
+    file.extend(item.record)
+    if item.kind is not :text {
+      relink(
+        edit file[file.size - item.body.size..],
+        program.links.of(id),
+        program.width,
+        new_id,
+        run,
+      )
     }
   }
 
   file
+}
+
+// Whether the new code has the same instructions as the old, in the same places, and each call or
+// reference is to the same item by its new id.
+spec fn is_relinked(before: [u8], after: [u8], width: Width, new_id: [ItemId], run: Run) -> Bool {
+  opaque
+
+  after.size == before.size and every at in 0..before.size {
+    is_start(after, at, width) == is_start(before, at, width)
+      and if is_start(before, at, width) {
+        is_whole(after, at, width) and is_same_instruction(before, after, at, width, new_id, run)
+      }
+  }
+}
+
+spec fn is_same_instruction(
+  before: [u8],
+  after: [u8],
+  at: Int,
+  width: Width,
+  new_id: [ItemId],
+  run: Run,
+) -> Bool {
+  (op, argument) = (op_at(before, at), argument_at(before, at, width))
+  (new_op, new_argument) = (op_at(after, at), argument_at(after, at, width))
+  if op is not some(:call | :ref) { return new_op == op and new_argument == argument }
+
+  target = new_id.get(argument) else return false
+  if run.first_id <= target < run.first_id + run.count {
+    new_op == op and run.first_id + new_argument == target
+  } else {
+    new_op == (if op is some(:call) { Op.call_import } else { Op.ref_import })
+      and new_argument == target
+  }
+}
+
+fn relink(edit code: [u8], links: [Link], width: Width, new_id: [ItemId], run: Run) {
+  proved require binary.are_links_of(code, width, links, code.size)
+  proved require binary.is_sound(code, width, new_id.size, false)
+  proved require every id in new_id { id < bytecode.capacity(width) }
+  claim is_relinked(old code, code, width, new_id, run)
+
+  for done, old_link in links {
+    invariant is_patched(
+      old code,
+      code,
+      width,
+      new_id,
+      run,
+      if done < links.size { links[done].site } else { code.size },
+    )
+
+    spec before = code
+    at = Int(old_link.site)
+    proof next_link(old code, links, done, width, new_id.size)
+    prove code[at] == (old code)[at] by {
+      unfold is_patched(old code, code, width, new_id, run, at)
+    }
+
+    (op, operand) = retarget(Op.all[code[at]], new_id[old_link.target], run.first_id, run.count)
+    code[at] = u8(Int(op))
+    bytecode.store_fixed(edit code[at + 1..at + 1 + width], operand)
+    proof one_more_patch(
+      old code,
+      before,
+      code,
+      width,
+      new_id,
+      run,
+      at,
+      if done + 1 < links.size { links[done + 1].site } else { code.size },
+    )
+  }
+
+  proof patches_relink(old code, code, width, new_id, run)
 }
 
 // Returns the instruction that calls or refers to `target` from a chunk with these ids.

@@ -2,6 +2,7 @@
 // apart from the code that reads them, so that one slip can't change both.
 import leb128
 import ./bytecode { Op, Width }
+import ./records
 
 pub spec fn op_at(code: [u8], at: Int) -> Op? {
   if 0 <= at < code.size { Op.all.get(code[at]) } else { none }
@@ -90,4 +91,27 @@ pub proof fn spans(code: [u8], start: Int, width: Width) {
   }
 
   unfold start_of(code, start + size_at(code, start, width), width)
+}
+
+// An instruction's meaning depends on its own bytes alone.
+pub proof fn same_bytes(a: [u8], b: [u8], start: Int, width: Width) {
+  require is_whole(a, start, width), b.size == a.size
+  require every at in start..start + size_at(a, start, width) { a[at] == b[at] }
+  claim op_at(b, start) == op_at(a, start) and size_at(b, start, width) == size_at(a, start, width)
+  claim argument_at(b, start, width) == argument_at(a, start, width)
+
+  if op_at(a, start) is some(op) and op.operand is :number {
+    same_signed_end(a[start + 1..], b[start + 1..], 0)
+    records.same_value(a[start + 1..], b[start + 1..], size_at(a, start, width) - 1)
+  }
+}
+
+proof fn same_signed_end(a: [u8], b: [u8], from: Int) {
+  require 0 < leb128.signed_end(a, from) <= b.size
+  require every at in 0..leb128.signed_end(a, from) { a[at] == b[at] }
+  decreases 10 - from
+  claim leb128.signed_end(b, from) == leb128.signed_end(a, from)
+    and from < leb128.signed_end(a, from)
+
+  if a[from] >= 128 { same_signed_end(a, b, from + 1) }
 }

@@ -7,6 +7,7 @@ import ./bytecode { ItemId }
 import ./coverage
 import ./grouping { Group, Grouping, sizes_of }
 import ./ledger { Ledger }
+import ./linker
 import ./merging { Limits }
 import ./screens { Screen, needs }
 import ./totals { total }
@@ -39,6 +40,7 @@ pub fn make(program: Module, screens: [Screen], min_chunk_bytes: Size, allowance
   // Every item, and so every variable, is in its chunk once, and in no other.
   claim result.chunk_of.size == program.items.size
   claim is_placed(result.chunk_of, result.chunks)
+  claim linker.is_division(result.chunks, program.items.size)
 
   // A screen's count is the size of all that it loads and can't reach, and is within the allowance.
   claim result.unused.size == result.loads.size == screens.size
@@ -153,12 +155,23 @@ spec fn is_placed(chunk_of: [u32], chunks: [List<ItemId>]) -> Bool {
 }
 
 fn place(chunk_of: [u32], chunk_count: Size) -> List<List<ItemId>> {
-  claim is_placed(chunk_of, result)
+  claim is_placed(chunk_of, result) and linker.is_division(result, chunk_of.size)
 
   var chunks = List.filled(chunk_count, List<ItemId>())
   for item, chunk in chunk_of {
     invariant every members in chunks {
       every member in members { member < item }
+    }
+
+    invariant chunks.sum(members => members.size) == item
+    invariant every number, members in chunks {
+      every late, member in members {
+        chunk_of[member] == number and every early in 0..late { members[early] < member }
+      }
+    }
+
+    invariant every done in 0..item {
+      chunk_of[done] < chunks.size and any member in chunks[chunk_of[done]] { member == done }
     }
 
     chunks[chunk].push(u32(item))

@@ -59,7 +59,7 @@ proof fn same_end(a: [u8], b: [u8], from: Int) {
   if a[from] >= 128 { same_end(a, b, from + 1) }
 }
 
-proof fn same_value(a: [u8], b: [u8], size: Int) {
+pub proof fn same_value(a: [u8], b: [u8], size: Int) {
   require 0 <= size <= min(a.size, b.size), every at in 0..size { a[at] == b[at] }
   claim leb128.value(a, size) == leb128.value(b, size)
 
