@@ -6,10 +6,11 @@
 // the current screen never loads.
 part proofs/linker
 
-import ./binary { Module }
+import ./binary { Item, Module }
 import ./bytecode { ItemId, Op, Width }
 import ./graph { Link }
 import ./plain { argument_at, is_link, is_start, is_whole, op_at, size_at, start_of }
+import ./records
 
 // `new_id` has, for each item of the module, the id by which chunks import it.
 pub data Linked { files: List<List<u8>>, new_id: List<ItemId> }
@@ -60,6 +61,14 @@ pub fn link(program: Module, chunks: [List<ItemId>]) -> Linked {
     every early in 0..late { result.new_id[early] != result.new_id[late] }
   }
 
+  // Each file has its chunk's items and nothing else, and their links are to the same items.
+  claim result.files.size == chunks.size
+  claim every chunk, file in result.files {
+    holds(file, program, chunks[chunk], first_id_of(chunks, chunk), result.new_id)
+      and file.size
+        == binary.chunk_header_size + chunks[chunk].sum(id => program.items[id].record.size)
+  }
+
   (new_id, first_ids) = number(chunks, program.items.size)
   proof ids_differ(chunks, new_id)
   files = List.filled_by(chunks.size, n => encode_chunk(program, chunks[n], first_ids[n], new_id))
@@ -108,25 +117,87 @@ fn encode_chunk(
 
   // Rewriting changes no item's size, so the sizes that merging worked with are the real ones.
   claim result.size == binary.chunk_header_size + members.sum(id => program.items[id].record.size)
+  claim holds(result, program, members, first_id, new_id)
 
   var file = binary.chunk_header(program.width, u32(members.size), first_id)
   file.reserve(members.sum(id => program.items[id].record.size))
   run = Run { first_id, count: members.size }
-  for id in members {
-    item = program.items[id]
-    file.extend(item.record)
-    if item.kind is not :text {
-      relink(
-        edit file[file.size - item.body.size..],
-        program.links.of(id),
-        program.width,
-        new_id,
-        run,
-      )
+  spec var written = List<List<u8>>()
+  for slot, id in members {
+    invariant binary.has_header(file, program.width, members.size, first_id)
+    invariant file[binary.chunk_header_size..] == records.joined(written) and written.size == slot
+    invariant file.size
+      == binary.chunk_header_size + members[..slot].sum(done => program.items[done].record.size)
+    invariant every done, record in written {
+      members[done] < program.items.size
+        and is_moved(program.items[members[done]], record, program.width, new_id, run)
     }
+
+    invariant every record in written { records.is_record(record) }
+
+    spec start = file.size
+    put_item(edit file, program, id, new_id, run)
+    spec written = written + [file[start..]]
   }
 
+  proof records.read_back(written)
   file
+}
+
+inline fn put_item(edit file: List<u8>, program: Module, id: ItemId, new_id: [ItemId], run: Run) {
+  require id < program.items.size
+  proved require new_id.size == program.items.size and every other in new_id { other < new_id.size }
+  claim file.size == old file.size + program.items[id].record.size
+    and file[..old file.size] == old file
+  claim records.is_record(file[old file.size..])
+  claim is_moved(program.items[id], file[old file.size..], program.width, new_id, run)
+
+  item = program.items[id]
+  file.extend(item.record)
+  proof unfold item.is_as_recorded()
+  if item.kind is not :text {
+    relink(
+      edit file[file.size - item.body.size..],
+      program.links.of(id),
+      program.width,
+      new_id,
+      run,
+    )
+  }
+
+  proof records.same_head(item.record, file[old file.size..])
+}
+
+// Whether the file is a chunk of just these items, in order.
+pub spec fn holds(
+  file: [u8],
+  program: Module,
+  members: [ItemId],
+  first_id: Int,
+  new_id: [ItemId],
+) -> Bool {
+  opaque
+
+  if not binary.has_header(file, program.width, members.size, first_id) { return false }
+  found = records.all_in(file[binary.chunk_header_size..])
+  run = Run { first_id: u32(first_id), count: u32(members.size) }
+  found.size == members.size and every slot, id in members {
+    id < program.items.size and is_moved(program.items[id], found[slot], program.width, new_id, run)
+  }
+}
+
+// Whether the record is the item's, apart from its links.
+spec fn is_moved(item: Item, record: [u8], width: Width, new_id: [ItemId], run: Run) -> Bool {
+  opaque
+
+  body = records.body_of(record)
+  record.size == item.record.size
+    and record[0] == Int(item.kind)
+    and if item.kind is :text {
+      body == item.body
+    } else {
+      is_relinked(item.body, body, width, new_id, run)
+    }
 }
 
 // Whether the new code has the same instructions as the old, in the same places, and each call or
@@ -215,4 +286,30 @@ fn retarget(op: Op, target: ItemId, first_id: ItemId, item_count: Size) -> (Op, 
 
   if first_id <= target and target - first_id < item_count { return (op, target - first_id) }
   (if op is :call { :call_import } else { :ref_import }, target)
+}
+
+// What `holds` says of the bytes is what a loader finds. That it accepts the file is only tested.
+pub proof fn loads_as_linked(
+  file: [u8],
+  program: Module,
+  members: [ItemId],
+  first_id: ItemId,
+  new_id: [ItemId],
+) {
+  require holds(file, program, members, first_id, new_id)
+  claim if binary.decode_chunk(file) returns chunk {
+    run = Run { first_id, count: chunk.items.size }
+    chunk.width == program.width
+      and chunk.first_id == first_id
+      and chunk.items.size == members.size
+      and every slot, after in chunk.items {
+        before = program.items[members[slot]]
+        after.kind == before.kind
+          and if before.kind is :text {
+            after.body == before.body
+          } else {
+            is_relinked(before.body, after.body, chunk.width, new_id, run)
+          }
+      }
+  }
 }
