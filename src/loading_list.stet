@@ -35,6 +35,17 @@ pub fn make(screens: [Screen], layout: Plan, linked: Linked) -> LoadingList {
     screen.download_bytes == screen.chunks.sum(chunk => linked.files[chunk].size)
   }
 
+  claim every screen in result.screens {
+    every chunk in screen.chunks { chunk < linked.files.size }
+  }
+
+  // The rest of a screen's entry is its own, and not another's.
+  claim every at, screen in result.screens {
+    screen.name == screens[at].name
+      and screen.entries == screens[at].entries.map(entry => linked.new_id[entry])
+      and screen.unused_bytes == layout.unused[at]
+  }
+
   var list = LoadingList { chunks: [], screens: [] }
   for number, file in linked.files {
     list.chunks.push(ChunkFile { file: chunk_name(number, file), bytes: file.size })

@@ -6,12 +6,10 @@ import system
 import ./assembler
 import ./binary
 import ./folder
-import ./linker
 import ./listing
 import ./loader { Loader }
-import ./loading_list
-import ./plan
 import ./screens
+import ./splitter
 
 // Divides a bytecode module into a small first download and chunks that load with later screens.
 data Options { command: Command }
@@ -64,14 +62,24 @@ fn assemble(source: cli.File, options: Assemble) {
 }
 
 fn split(module_file: cli.File, screens_file: cli.File, options: Split) {
+  // What's saved is the splitter's output, for the allowance that was asked for.
+  claim before folder.save(_, list, files) {
+    last splitter.split(_, _, _, allowance) returned made
+      and allowance == options.allowance
+      and list == made.list
+      and files == made.linked.files
+  }
+
+  // Nothing else is written, and the folder was first found to hold only an earlier split.
+  claim before folder.save(to, _, _) { folder.find_foreign_entry(to) returned none }
+  claim never uses files except [files.read, folder.save]
+
   bytes = io.read(module_file.path())
   program = binary.decode_module(bytes) catch e { fail refused(module_file, e) }
   screens_text = io.read_text(screens_file.path())
   wanted = screens.parse(screens_text, program) catch e { fail refused(screens_file, e) }
 
-  layout = plan.make(program, wanted, options.min_chunk, options.allowance)
-  linked = linker.link(program, layout.chunks)
-  list = loading_list.make(wanted, layout, linked)
+  output = splitter.split(program, wanted, options.min_chunk, options.allowance)
 
   out = options.out.path()
   if io.is_within(module_file.path(), out) or io.is_within(screens_file.path(), out) {
@@ -82,10 +90,10 @@ fn split(module_file: cli.File, screens_file: cli.File, options: Split) {
     fail refused(options.out, "won't replace a folder that holds {name}")
   }
 
-  folder.save(out, list, linked.files)
-  io.write_stdout(list.report())
+  folder.save(out, output.list, output.linked.files)
+  io.write_stdout(output.list.report())
   if options.items {
-    io.write_stdout(listing.item_names(program, layout.chunks, linked.new_id))
+    io.write_stdout(listing.item_names(program, output.chunks, output.linked.new_id))
   }
 }
 

@@ -146,7 +146,7 @@ fn add_chunk(edit loads: [BitSet], screens: [Size], chunk: Size) {
   for screen in screens { loads[screen].add(chunk) }
 }
 
-spec fn is_placed(chunk_of: [u32], chunks: [List<ItemId>]) -> Bool {
+pub spec fn is_placed(chunk_of: [u32], chunks: [List<ItemId>]) -> Bool {
   every item in 0..chunk_of.size {
     chunk_of[item] < chunks.size and every chunk in 0..chunks.size {
       chunks[chunk].count(member => member == item) == if chunk == chunk_of[item] { 1 } else { 0 }
