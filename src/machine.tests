@@ -56,6 +56,9 @@ test "a mistake stops the program" {
   expect output("ref v, push -1, push 0, store") == "out_of_range"
   expect output("call g", 3) == "7" and output("call g", 2) == "out_of_steps"
   expect output("call f", 2_000_000) == "stack_full"
+  expect output("dup") == "stack_empty" and output("push 1, push 0, load") == "wrong_type"
+  expect output("a:, push 1, jump a", 2 * 1_048_576) == "out_of_steps"
+  expect output("a:, push 1, jump a", 2 * 1_048_576 + 1) == "stack_full"
 }
 
 test "an import only has to be loaded when it's used" {

@@ -125,6 +125,21 @@ test "a file isn't taken for an earlier split's just because of its name" with s
   })
 }
 
+test "an output that's a file, or has a folder in it, is left alone" with scenarios {
+  with_example(() => {
+    write_file("plain", "mine")
+    expect run_command("split app screens -o plain")
+      == CommandResult { exit_code: 2, stderr: "chunker: \"plain\": it isn't a folder\n" }
+    expect read_file_bytes("plain") == "mine".bytes
+
+    expect run_command(split_example).exit_code == 0
+    inner = "9-0123456789abcdef.chunk"
+    write_file("out/{inner}/notes", "mine")
+    expect run_command(split_example) == refusal("out: won't replace a folder that holds {inner}")
+    expect read_file_bytes("out/{inner}/notes") == "mine".bytes
+  })
+}
+
 test "whatever fails, the folder has the old split or the new one" with scenarios {
   set_time_limit(120s)
   with_example(() => {
@@ -174,6 +189,22 @@ test "run says why a screen can't be opened" with scenarios {
 
     write_file("out/loading.json", saved_list().encode().replace("[0,1,2]", "[9]"))
     expect run_command("run out browse") == refusal("out: the loading list has no chunk 9")
+  })
+}
+
+test "run refuses a damaged loading list, and a damaged chunk that has the right hash"
+    with scenarios {
+  with_example(() => {
+    expect run_command(split_example).exit_code == 0
+    var list = saved_list()
+    name = loading_list.chunk_name(0, "BCC1")
+    list.chunks[0].file = name
+    write_file("out/{name}", "BCC1")
+    write_file("out/loading.json", list.encode())
+    expect run_command("run out signup") == refusal("out: {name}: byte 4: the file ends too soon")
+
+    write_file("out/loading.json", "[]")
+    expect run_command("run out signup") == refusal("out: loading.json: must be an object")
   })
 }
 

@@ -1,0 +1,139 @@
+import cursor
+import leb128
+import random
+import ./assembler
+import ./binary { Chunk }
+import ./bytecode { Kind, Op, Width }
+import ./machine { Machine }
+
+// Returns what the entry points print, and why each stopped if it didn't finish.
+fn transcript(edit device: Machine, entries: [ItemId]) -> List<Text> {
+  var lines = List<Text>()
+  for entry in entries {
+    device.run(entry, 500, line => lines.push(line.utf8_lossy())) catch trap {
+      lines.push(trap.name)
+    }
+  }
+
+  lines
+}
+
+// Opens screens in turn, from the loading list alone, and returns what they print.
+fn Output.visit(self, visits: [Size]) -> List<Text> {
+  var device = Machine.new(), fetched = Set<Size>(), lines = List<Text>()
+  for screen in visits {
+    for chunk in @list.screens[screen].chunks {
+      if fetched.add(chunk) { device.load(binary.decode_chunk(@linked.files[chunk])) }
+    }
+
+    lines.append(transcript(edit device, @list.screens[screen].entries))
+  }
+
+  lines
+}
+
+test "a screen can call a function that only an earlier screen reaches, and left in a variable" {
+  file = assembler.assemble("""
+    function home
+    function choose
+      ref handler
+      push 0
+      ref greet
+      store
+    function confirm
+      ref handler
+      push 0
+      load
+      call_ref
+    variable handler home
+    function greet
+      ref greeting
+      print
+    text greeting "hello"
+    """)
+  program = binary.decode_module(file)
+  wanted = screens.parse("home: home\nchoose: choose\nconfirm: confirm", program)
+  output = split(program, wanted, 0, 0)
+  expect output.chunks == [[0], [3], [1, 4, 5], [2]]
+  expect output.visit([2]) == [] and output.visit([1, 2]) == ["hello"]
+}
+
+// Returns instructions that no assembler was involved in. Numbers may be padded, their bytes may
+// look like links, and jumps go both ways over the links.
+fn random_code(edit rng: random.Rng, kind: Kind, width: Width, item_count: Int) -> List<u8> {
+  ops = Op.all.filter(op => op.operand is not :foreign and (kind is :function or op.is_cell))
+  var code = List<u8>(), starts = List<Size>(), jumps = List<Size>()
+  for _ in 0..rng.below(12) {
+    op: Op = if rng.chance(0.5) { ops[rng.below(3) % ops.size] } else { ops[rng.below(ops.size)] }
+    starts.push(code.size)
+    code.push(u8(Int(op)))
+    match op.operand {
+      :number => if rng.chance(0.3) {
+        code.extend([0x83, 0x80, 0])
+      } else {
+        leb128.put_signed(edit code, rng.below(5) << (7 * rng.below(3)))
+      }
+      :offset => {
+        jumps.push(code.size)
+        code.put_le32(0)
+      }
+      :local => code.extend(u32(rng.below(item_count)).le_bytes()[..width])
+      :nothing | :foreign => {}
+    }
+
+    if kind is :function and op is :push and rng.chance(0.5) { code.push(u8(Int(Op.print))) }
+  }
+
+  starts.push(code.size)
+  for at in jumps {
+    bytecode.store_fixed(edit code[at..at + 4], u32(starts[rng.below(starts.size)]))
+  }
+
+  code
+}
+
+// The first three items are functions, and a text's bytes are instructions too.
+fn random_module(seed: Int, width: Width, item_count: Size) -> List<u8> {
+  var rng = random.new(seed), file = List<u8>()
+  binary.put_module_header(edit file, width, u32(item_count))
+  for id in 0..item_count {
+    kind: Kind = if id < 3 or rng.chance(0.5) { :function } else { Kind.all[rng.below(4)] }
+    body = random_code(
+      edit rng,
+      kind,
+      width,
+      if rng.chance(0.1) { item_count } else { min(id + 4, item_count) },
+    )
+    if rng.chance(0.2) {
+      file.extend([u8(Int(kind)), u8(body.size) | 0x80, 0])  // The size is padded.
+      file.extend(body)
+    } else {
+      binary.put_record(edit file, kind, body)
+    }
+  }
+
+  for id in 0..item_count { cursor.put_length_prefixed(edit file, "n{id}") }
+  file
+}
+
+test "at every width, any module's chunks load, and do what it does" (seed: Int, allowance: u8) {
+  // With 256 items, the last id only just fits in one byte.
+  for (width, item_count) in [(1, 12), (1, 256), (2, 12), (3, 12), (4, 12)] {
+    file = random_module(seed, width, item_count)
+    program = binary.decode_module(file)
+    wanted = screens.parse("a: n0\nb: n1\nc: n2 n1", program)
+    output = split(program, wanted, 60, allowance)
+    for chunk, bytes in output.linked.files {
+      expect binary.decode_chunk(bytes).items.size == output.chunks[chunk].size
+    }
+
+    var whole = Machine.new(), expected = List<Text>()
+    whole.load(Chunk { width, first_id: 0, items: program.items })
+    visits: List<Size> = [2, 0, 1]
+    for screen in visits {
+      expected.append(transcript(edit whole, wanted[screen].entries))
+    }
+
+    expect output.visit(visits) == expected
+  }
+}
