@@ -6,8 +6,6 @@
 //   name     size, then letters, digits, `_` and `.`
 must not panic
 
-part proofs/binary
-
 import cursor
 import ./bytecode { ItemId, Kind, Width }
 import ./graph { Link, Links }
@@ -62,6 +60,7 @@ pub spec fn Item.code(self) -> [u8] {
   if @kind is :text { [] } else { @body }
 }
 
+// Whether the table says that one item names another just when its code does.
 pub spec fn is_complete(items: [Item], width: Width, links: Links) -> Bool {
   opaque
 
@@ -72,6 +71,7 @@ pub spec fn is_complete(items: [Item], width: Width, links: Links) -> Bool {
   }
 }
 
+// Whether each item's row of the table has its links, each with the right site and target.
 pub spec fn is_table_of(items: [Item], width: Width, links: Links) -> Bool {
   opaque
 
@@ -204,7 +204,6 @@ pub fn decode_module(file: [u8]) -> Module fails Damaged {
       fail Damaged { fault: :trailing_bytes, offset: input.position() }
     }
 
-    proof table_is_complete(items, width, checker.links)
     Module { width, items, names, links: take checker.links }
   } catch cursor.Error(e) {
     fail damage_of(e)
@@ -287,9 +286,7 @@ fn read_items(edit input: cursor.Cursor, edit checker: Checker) -> List<Item> {
   for id in 0..checker.item_count {
     invariant items.size == id and checker.has_checked(items)
     invariant old input.rest == records.joined(records_of(items)) + input.rest
-    invariant every item in items { item.is_as_recorded() }
 
-    spec before = checker
     offset = input.position()
     rest = input.rest
     kind = Kind.all.get(input.u8()) else fail Damaged { fault: :bad_kind, offset }
@@ -301,7 +298,6 @@ fn read_items(edit input: cursor.Cursor, edit checker: Checker) -> List<Item> {
 
     item = Item { kind, record: rest[..rest.size - input.rest.size], body }
     prove item.is_as_recorded() by { records.same_head(rest, item.record) }
-    proof table_grows(items, item, checker.width, before.links, checker.links)
     items.push(item)
   }
 
@@ -365,8 +361,10 @@ fn Checker.check_instructions(edit self, kind: Kind, body: [u8]) fails BadBody {
   @jumps.clear()
   var at: Size = 0
   while at < body.size {
-    invariant at <= body.size and plain.start_of(body, at, @width) == at
-    invariant adds_links(old @links.all, @links.all, body, @width, at)
+    // The scan is at the start of an instruction, and has collected every link before it.
+    invariant at <= body.size
+      and plain.start_of(body, at, @width) == at
+      and adds_links(old @links.all, @links.all, body, @width, at)
     invariant every site in @sites { is_start(body, site, @width) }
     invariant every site in 0..at {
       if is_start(body, site, @width) {

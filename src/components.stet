@@ -49,8 +49,6 @@ pub fn find(links: Links) -> Components {
   }
 
   for root in 0..item_count {
-    invariant identical(search.links, links) and search.path.is_empty()
-
     if search.visit_number[root] == unset { search.enter(u32(root)) }
     while not search.path.is_empty() {
       invariant identical(search.links, links)
@@ -193,11 +191,7 @@ fn Components.add(edit self, members: [u32], links: Links) {
   @leaders = proof_only(@leaders + [members[0]])
   for item in members { @of_item[item] = from }
   for item in members {
-    invariant @follows(links)
-
     for link in links.of(item) {
-      invariant @follows(links)
-
       to = @of_item[link.target]
       if to != from { @edges.push(Edge { from, to }) }
     }

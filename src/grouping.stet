@@ -51,9 +51,6 @@ fn count_bytes(program: Module, of_item: [u32], edit groups: [Group]) {
 
   for id, item in program.items {
     invariant every done in 0..id { of_item[done] < groups.size }
-    invariant every at, group in groups {
-      group.bytes == totals.share(program.sizes(), of_item, id, at)
-    }
 
     groups[of_item[id]].bytes += item.record.size
   }
@@ -145,18 +142,10 @@ fn trace_batch(
   batch = screens[start..min(start + batch_size, screens.size)]
   masks.fill(0)
   everyone = u64.max_value() >> (batch_size - batch.size)
-  for entry in screens[0].entries {
-    invariant is_traced(graph, links, screens, start, masks)
-
-    masks[graph.of_item[entry]] = everyone
-  }
+  for entry in screens[0].entries { masks[graph.of_item[entry]] = everyone }
 
   for bit, screen in batch {
-    invariant is_traced(graph, links, screens, start, masks)
-
     for entry in screen.entries {
-      invariant is_traced(graph, links, screens, start, masks)
-
       component = graph.of_item[entry]
       masks[component] |= u64(1) << bit
     }

@@ -84,13 +84,10 @@ fn number(chunks: [List<ItemId>], item_count: Size) -> (List<ItemId>, List<ItemI
 
   var new_id = List.filled(item_count, u32(0)), first_ids = List<ItemId>(), next = u32(0)
   for chunk, members in chunks {
-    invariant new_id.size == item_count and is_numbered(chunks, new_id, chunk)
     invariant next == first_id_of(chunks, chunk) and first_ids.size == chunk
-    invariant every done, id in first_ids { id == first_id_of(chunks, done) }
 
     first_ids.push(next)
     for slot, item in members {
-      invariant new_id.size == item_count and is_numbered(chunks, new_id, chunk)
       invariant next == first_id_of(chunks, chunk) + slot
       invariant every done in 0..slot {
         members[done] < item_count and new_id[members[done]] == first_id_of(chunks, chunk) + done
@@ -126,14 +123,10 @@ fn encode_chunk(
   for slot, id in members {
     invariant binary.has_header(file, program.width, members.size, first_id)
     invariant file[binary.chunk_header_size..] == records.joined(written) and written.size == slot
-    invariant file.size
-      == binary.chunk_header_size + members[..slot].sum(done => program.items[done].record.size)
     invariant every done, record in written {
       members[done] < program.items.size
         and is_moved(program.items[members[done]], record, program.width, new_id, run)
     }
-
-    invariant every record in written { records.is_record(record) }
 
     spec start = file.size
     put_item(edit file, program, id, new_id, run)
@@ -241,6 +234,7 @@ fn relink(edit code: [u8], links: [Link], width: Width, new_id: [ItemId], run: R
   claim is_relinked(old code, code, width, new_id, run)
 
   for done, old_link in links {
+    // The links before this one have been rewritten, and no other byte has changed.
     invariant is_patched(
       old code,
       code,
@@ -252,11 +246,6 @@ fn relink(edit code: [u8], links: [Link], width: Width, new_id: [ItemId], run: R
 
     spec before = code
     at = Int(old_link.site)
-    proof next_link(old code, links, done, width, new_id.size)
-    prove code[at] == (old code)[at] by {
-      unfold is_patched(old code, code, width, new_id, run, at)
-    }
-
     (op, operand) = retarget(Op.all[code[at]], new_id[old_link.target], run.first_id, run.count)
     code[at] = u8(Int(op))
     bytecode.store_fixed(edit code[at + 1..at + 1 + width], operand)

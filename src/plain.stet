@@ -83,14 +83,6 @@ pub proof fn spans(code: [u8], start: Int, width: Width) {
 
   claim start_of(code, start + size_at(code, start, width), width)
     == start + size_at(code, start, width)
-
-  prove every at in start..start + size_at(code, start, width) {
-    start_of(code, at, width) == start
-  } by {
-    unfold start_of(code, at, width)
-  }
-
-  unfold start_of(code, start + size_at(code, start, width), width)
 }
 
 // An instruction's meaning depends on its own bytes alone.

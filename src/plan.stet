@@ -118,7 +118,6 @@ fn number_chunks(
 
   var number = List.filled(groups.size, u32(0)), loads = List.filled(screen_count, BitSet.new())
   for chunk, group in survivors {
-    invariant number.size == groups.size and loads.size == screen_count
     invariant every done in survivors[..chunk] {
       done < groups.size and number[done] < chunk and survivors[number[done]] == done
     }
@@ -161,17 +160,6 @@ fn place(chunk_of: [u32], chunk_count: Size) -> List<List<ItemId>> {
   for item, chunk in chunk_of {
     invariant every members in chunks {
       every member in members { member < item }
-    }
-
-    invariant chunks.sum(members => members.size) == item
-    invariant every number, members in chunks {
-      every late, member in members {
-        chunk_of[member] == number and every early in 0..late { members[early] < member }
-      }
-    }
-
-    invariant every done in 0..item {
-      chunk_of[done] < chunks.size and any member in chunks[chunk_of[done]] { member == done }
     }
 
     chunks[chunk].push(u32(item))

@@ -33,7 +33,6 @@ pub proof fn read_back(records: [List<u8>]) {
   require every record in records { is_record(record) }
   claim all_in(joined(records)) == records
 
-  unfold all_in(joined(records))
   if records.first() is some(first) {
     prove joined(records) == first + joined(records[1..])
     same_head(first, joined(records))

@@ -16,21 +16,6 @@ pub spec fn adds_up(sizes: [Int], bucket_of: [u32], subtotals: [Int]) -> Bool {
     }
 }
 
-pub proof fn split(
-  sizes: [Int],
-  whole: fn(Int) -> Bool,
-  some_of: fn(Int) -> Bool,
-  rest: fn(Int) -> Bool,
-) {
-  require every at in 0..sizes.size { Int(whole(at)) == Int(some_of(at)) + Int(rest(at)) }
-  claim total(sizes, whole) == total(sizes, some_of) + total(sizes, rest)
-}
-
-pub proof fn none_picked(sizes: [Int], picks: fn(Int) -> Bool) {
-  require total(sizes, picks) == 0, every size in sizes { size > 0 }
-  claim every at in 0..sizes.size { not picks(at) }
-}
-
 pub proof fn within_subtotal(sizes: [Int], bucket_of: [u32], subtotals: [Int]) {
   require adds_up(sizes, bucket_of, subtotals), every size in sizes { size >= 0 }
   claim bucket_of.size == sizes.size
@@ -59,7 +44,7 @@ pub proof fn regroup(
 }
 
 // How much of the first `count` sizes is in the bucket.
-pub spec fn share(sizes: [Int], bucket_of: [u32], count: Int, bucket: Int) -> Int {
+spec fn share(sizes: [Int], bucket_of: [u32], count: Int, bucket: Int) -> Int {
   require 0 <= count <= sizes.size == bucket_of.size
 
   range_list(0, count).sum(at => if bucket_of[at] == bucket { sizes[at] } else { 0 })

@@ -22,17 +22,6 @@ spec fn is_patched(
     }
 }
 
-proof fn next_link(code: [u8], links: [Link], done: Int, width: Width, item_count: Int) {
-  require binary.are_links_of(code, width, links, code.size), 0 <= done < links.size
-  require binary.is_sound(code, width, item_count, false)
-
-  spec site = links[done].site
-  spec end = if done + 1 < links.size { links[done + 1].site } else { code.size }
-  claim is_link(code, site, width) and site + 1 + width <= code.size and site < end
-  claim argument_at(code, site, width) == links[done].target
-  claim every at in site + 1..end { not is_link(code, at, width) }
-}
-
 proof fn one_more_patch(
   original: [u8],
   before: [u8],
@@ -51,15 +40,10 @@ proof fn one_more_patch(
   require is_same_instruction(original, after, site, width, new_id, run)
   claim is_patched(original, after, width, new_id, run, end)
 
-  plain.spans(original, site, width)
-  unfold is_patched(original, before, width, new_id, run, site)
-  unfold is_patched(original, after, width, new_id, run, end)
   prove every at in 0..site {
     if is_link(original, at, width) { is_same_instruction(original, after, at, width, new_id, run) }
   } by {
     plain.spans(original, at, width)
-    prove at + width < site
-    prove op_at(after, at) == op_at(before, at)
     prove plain.fixed_at(after, at + 1, width) == plain.fixed_at(before, at + 1, width)
   }
 }
@@ -69,7 +53,6 @@ proof fn patches_relink(before: [u8], after: [u8], width: Width, new_id: [ItemId
   require binary.is_sound(before, width, new_id.size, false)
   claim is_relinked(before, after, width, new_id, run)
 
-  unfold is_relinked(before, after, width, new_id, run)
   prove every at in 0..before.size {
     if is_start(before, at, width) {
       size_at(after, at, width) == size_at(before, at, width)
@@ -100,8 +83,6 @@ proof fn keeps_instruction(
   claim size_at(after, at, width) == size_at(before, at, width) and is_whole(after, at, width)
   claim is_same_instruction(before, after, at, width, new_id, run)
 
-  unfold is_patched(before, after, width, new_id, run, before.size)
-  prove is_whole(before, at, width)
   plain.spans(before, at, width)
   if not is_link(before, at, width) { plain.same_bytes(before, after, at, width) }
 }
@@ -117,8 +98,6 @@ proof fn same_starts(before: [u8], after: [u8], width: Width, at: Int) {
   claim start_of(after, at, width) == start_of(before, at, width)
   claim is_start(before, start_of(before, at, width), width)
 
-  unfold start_of(after, at, width)
-  unfold start_of(before, at, width)
   if at > 0 { same_starts(before, after, width, at - 1) }
 }
 
@@ -128,13 +107,4 @@ proof fn ids_differ(chunks: [List<ItemId>], new_id: [ItemId]) {
   claim every late in 0..new_id.size {
     every early in 0..late { new_id[early] != new_id[late] }
   }
-
-  unfold is_division(chunks, new_id.size)
-  prove every late in 0..chunks.size + 1 {
-    every early in 0..late {
-      first_id_of(chunks, early) + chunks[early].size <= first_id_of(chunks, late)
-    }
-  }
-
-  prove first_id_of(chunks, chunks.size) == new_id.size
 }

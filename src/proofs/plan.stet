@@ -25,12 +25,6 @@ proof fn count_is_exact(
   sizes = program.sizes()
   download_of_items(sizes, grouped, screen)
   merged_download_of_items(sizes, grouped, host, book.groups, screen)
-  totals.split(
-    sizes,
-    item => serves(book.groups, holder(grouped.of_item, host, item), screen),
-    item => grouped.lists(screen, item),
-    item => plan.is_loaded(screen, item) and not needs(program.links, screens, screen, item),
-  )
 }
 
 // The merged group that has the item, or -1 if there's no such item.
@@ -38,15 +32,10 @@ spec fn holder(of_item: [u32], host: [u32], item: Int) -> Int {
   if of_item.get(item) is some(group) and group < host.size { host[group] } else { -1 }
 }
 
-proof fn download_of_groups(groups: [Group], screen: Int) {
-  claim ledger.download(groups, screen) == total(sizes_of(groups), id => serves(groups, id, screen))
-}
-
 proof fn download_of_items(sizes: [Int], grouped: Grouping, screen: Int) {
   require totals.adds_up(sizes, grouped.of_item, sizes_of(grouped.groups))
   claim ledger.download(grouped.groups, screen) == total(sizes, item => grouped.lists(screen, item))
 
-  download_of_groups(grouped.groups, screen)
   totals.regroup(
     sizes,
     grouped.of_item,
@@ -68,7 +57,6 @@ proof fn merged_download_of_items(
   claim ledger.download(merged, screen)
     == total(sizes, item => serves(merged, holder(grouped.of_item, host, item), screen))
 
-  download_of_groups(merged, screen)
   totals.regroup(
     sizes_of(grouped.groups),
     host,
@@ -93,7 +81,6 @@ proof fn holders_have_bytes(program: Module, grouped: Grouping, host: [u32], mer
     group < host.size and host[group] < merged.size and merged[host[group]].bytes > 0
   }
 
-  totals.within_subtotal(program.sizes(), grouped.of_item, sizes_of(grouped.groups))
   totals.within_subtotal(sizes_of(grouped.groups), host, sizes_of(merged))
 }
 
@@ -103,9 +90,4 @@ proof fn first_has_no_extra(program: Module, screens: [Screen], plan: Plan) {
     needs(program.links, screens, 0, item) == program.links.reaches(screens[0].entries, item)
       and if plan.is_loaded(0, item) { needs(program.links, screens, 0, item) }
   }
-
-  totals.none_picked(
-    program.sizes(),
-    item => plan.is_loaded(0, item) and not needs(program.links, screens, 0, item),
-  )
 }
