@@ -14,7 +14,7 @@
 4. The reported download sizes are the sizes of the files, to the byte.
 5. The first download holds only what the first screen can reach.
 6. The chunks do just what the module did.
-7. A failed run never leaves a mix of old and new chunks, or destroys a file that isn't the tool's.
+7. A split, even a failed one, never leaves a mix of old and new chunks, or destroys a file that isn't the tool's.
 
 ## Other rules
 - A reference counts as reaching its item, even if it's never used, and so does code that a jump always skips.
