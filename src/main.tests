@@ -1,7 +1,9 @@
 // These tests run the real main on a simulated machine.
 import json
+import sim
 import server/scenarios {
-  CommandResult, check_all_or_nothing, check_concurrent, read_file_bytes, run_command, write_file,
+  CommandResult, check_all_or_nothing, check_concurrent, main_host, read_file_bytes, run_command,
+  write_file,
 }
 import ./loading_list { LoadingList }
 
@@ -240,5 +242,40 @@ test "two splits into one folder never mix their chunks" with scenarios {
   with_example(() => {
     write_file("fewer", "signup: signup\nsearch: search")
     check_concurrent("split app screens -o out", "split app fewer -o out", busy: ["it's busy"])
+  })
+}
+
+// Whether a split has begun to write its loading list, which is its last file, in any folder.
+fn has_new_list(earlier: LoadingList) -> Bool {
+  var count = 0
+  main_host().edit_disk(disk => {
+    count = disk.files.count((path, _) => path.ends_with(loading_list.file_name))
+  })
+
+  count > 1 or saved_list() != earlier
+}
+
+test "a file that's put in the folder while the chunks are being written is kept" with scenarios {
+  operation = each(1..=80)
+  with_example(() => {
+    expect run_command("split app screens -o out").exit_code == 0
+    earlier = saved_list()
+    (result, was_added) = sim.pause_at_file_operation(
+      operation,
+      1m,
+      () => run_command(split_example),
+      _ => {
+        if has_new_list(earlier) { return false }
+        write_file("out/notes", "mine")
+        true
+      },
+    )
+
+    // The pauses go from before the first chunk to after the last.
+    if operation is 1 | 80 { expect was_added == (operation == 1) }
+    if was_added == true {
+      expect read_file_bytes("out/notes") == "mine".bytes and saved_list() == earlier
+      expect result == refusal("out: won't replace a folder that holds notes")
+    }
   })
 }
