@@ -33,7 +33,16 @@ pub fn save(folder: Path, list: LoadingList, files: [List<u8>]) {
   }
 
   file_trees.save_tree_with(folder, options, (edit tree) => {
-    for number, chunk in list.chunks { tree.add_file(chunk.file, add => add(files[number])) }
-    tree.add_file(loading_list.file_name, add => add(list.encode()))
+    // The old folder is only replaced if it was found to be ours after the last file was written.
+    claim if succeeds {
+      after add_files returned _ { find_foreign_entry returned none }
+    }
+
+    add_files(edit tree, list, files)
   })
+}
+
+fn add_files(edit tree: file_trees.TreeWriter, list: LoadingList, files: [List<u8>]) {
+  for number, chunk in list.chunks { tree.add_file(chunk.file, add => add(files[number])) }
+  tree.add_file(loading_list.file_name, add => add(list.encode()))
 }
