@@ -5,8 +5,11 @@ import json
 import system
 import ./loading_list { LoadingList }
 
+// The folder holds something that no split wrote.
+pub data Occupied { name: Text }
+
 // Saving replaces the whole folder, so it mustn't hold anything but an earlier run's files.
-pub fn find_foreign_entry(folder: Path) -> Text? {
+fn find_foreign_entry(folder: Path) -> Text? {
   entries = io.list(folder) catch io.Error { reason: :missing, .. } { return none }
   for entry in entries {
     name = "{entry.name}"
@@ -35,10 +38,11 @@ pub fn save(folder: Path, list: LoadingList, files: [List<u8>]) {
   file_trees.save_tree_with(folder, options, (edit tree) => {
     // The old folder is only replaced if it was found to be ours after the last file was written.
     claim if succeeds {
-      after add_files returned _ { find_foreign_entry returned none }
+      after add_files returned _ { find_foreign_entry(folder) returned none }
     }
 
     add_files(edit tree, list, files)
+    if find_foreign_entry(folder) is some(name) { fail Occupied { name } }
   })
 }
 

@@ -70,8 +70,7 @@ fn split(module_file: cli.File, screens_file: cli.File, options: Split) {
       and files == made.linked.files
   }
 
-  // Nothing else is written, and the folder was first found to hold only an earlier split.
-  claim before folder.save(to, _, _) { folder.find_foreign_entry(to) returned none }
+  // Nothing else is written.
   claim never uses files except [files.read, folder.save]
 
   bytes = io.read(module_file.path())
@@ -86,11 +85,10 @@ fn split(module_file: cli.File, screens_file: cli.File, options: Split) {
     fail refused(options.out, "won't replace a folder that holds an input")
   }
 
-  if folder.find_foreign_entry(out) is some(name) {
-    fail refused(options.out, "won't replace a folder that holds {name}")
+  folder.save(out, output.list, output.linked.files) catch folder.Occupied(e) {
+    fail refused(options.out, "won't replace a folder that holds {e.name}")
   }
 
-  folder.save(out, output.list, output.linked.files)
   io.write_stdout(output.list.report())
   if options.items {
     io.write_stdout(listing.item_names(program, output.chunks, output.linked.new_id))

@@ -130,8 +130,11 @@ test "a file isn't taken for an earlier split's just because of its name" with s
 test "an output that's a file, or has a folder in it, is left alone" with scenarios {
   with_example(() => {
     write_file("plain", "mine")
-    expect run_command("split app screens -o plain")
-      == CommandResult { exit_code: 2, stderr: "chunker: \"plain\": it isn't a folder\n" }
+    expect run_command("split app screens -o plain") == CommandResult {
+      exit_code: 2,
+      stderr: "chunker: \"plain\": it's a file, and only a folder can be replaced\n",
+    }
+
     expect read_file_bytes("plain") == "mine".bytes
 
     expect run_command(split_example).exit_code == 0
