@@ -127,6 +127,26 @@ test "a file isn't taken for an earlier split's just because of its name" with s
   })
 }
 
+test "a file that no split wrote is kept, even beside a real loading list" with scenarios {
+  with_example(() => {
+    expect run_command(split_example).exit_code == 0
+    name = each("9-0123456789abcdef.chunk", saved_list().chunks[1].file)
+    write_file("out/{name}", "mine")
+    expect run_command(split_example) == refusal("out: won't replace a folder that holds {name}")
+    expect read_file_bytes("out/{name}") == "mine".bytes
+  })
+}
+
+test "another tool's list isn't taken for ours just because it has our fields" with scenarios {
+  theirs = each(`{"chunks":[],"screens":[],"layers":[1]}`, `{"chunks":[],"screens":[]}`)
+  with_example(() => {
+    write_file("out/loading.json", theirs)
+    expect run_command(split_example)
+      == refusal("out: won't replace a folder that holds loading.json")
+    expect read_file_bytes("out/loading.json") == theirs.bytes
+  })
+}
+
 test "an output that's a file, or has a folder in it, is left alone" with scenarios {
   with_example(() => {
     write_file("plain", "mine")
