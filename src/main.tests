@@ -1,9 +1,10 @@
 // These tests run the real main on a simulated machine.
 import json
+import random
 import sim
 import server/scenarios {
-  CommandResult, check_all_or_nothing, check_concurrent, main_host, read_file_bytes, run_command,
-  write_file,
+  CommandResult, check_all_or_nothing, check_concurrent, main_host, read_file_bytes, remove_file,
+  run_command, write_file,
 }
 import ./loading_list { LoadingList }
 
@@ -299,6 +300,57 @@ test "a file that's put in the folder while the chunks are being written is kept
     if was_added == true {
       expect read_file_bytes("out/notes") == "mine".bytes and saved_list() == earlier
       expect result == refusal("out: won't replace a folder that holds notes")
+    }
+  })
+}
+
+// Returns the files in the output folder, by name.
+fn saved_files() -> Map<Text, List<u8>> {
+  var files = Map<Text, List<u8>>()
+  main_host().edit_disk(disk => {
+    for path, contents in disk.files {
+      if path.strip_prefix("out/") is some(name) { files[name] = contents }
+    }
+  })
+
+  files
+}
+
+// Does one of the things that a person or another tool might do to the output folder.
+fn meddle(edit rng: random.Rng, ours: Map<Text, List<u8>>, others: Map<Text, List<u8>>) {
+  name = ours.keys()[rng.below(ours.size)]
+  other = others.keys()[rng.below(others.size)]
+  match rng.below(5) {
+    0 => if read_file_bytes("out/{name}") is not none { remove_file("out/{name}") }
+    1 => if other != loading_list.file_name { write_file("out/{other}", others[other]) }
+    2 => write_file("out/{name}", ours[name][..rng.below(ours[name].size - 1)] + "!".bytes)
+    3 => write_file("out/{rng.below(9)}{other}", "mine")
+    else => {
+      field = rng.choice([`"screens"`, `"file"`, `"name"`]) else panic("there are some")
+      list = ours[loading_list.file_name]
+      write_file("out/{loading_list.file_name}", list.replace(field, `"mine":1,` + field))
+    }
+  }
+}
+
+test "a folder is replaced just when all that it holds is as the last split left it" (seed: Int)
+    with scenarios {
+  with_example(() => {
+    expect run_command("split app screens -o out").exit_code == 0
+    older = saved_files()
+    expect run_command(split_example).exit_code == 0
+    ours = saved_files()
+
+    var rng = random.new(seed)
+    for _ in 0..1 + rng.below(2) { meddle(edit rng, ours, older) }
+    before = saved_files()
+    exit_code = run_command("split app screens -o out").exit_code
+    is_ours = before.has(loading_list.file_name)
+      and before.all((name, contents) => ours.get(name) == contents)
+    if is_ours {
+      expect exit_code == 0 and saved_files() == older
+    } else {
+      expect exit_code == 1 and saved_files() == before
     }
   })
 }
