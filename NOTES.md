@@ -23,7 +23,7 @@
 - The same module, screens and options always give the same files.
 - A chunk's file name has a hash of its contents, and `run` refuses a chunk that doesn't match it.
 - The output folder's parent has to exist. The folder can't be a link, or hold one of the inputs.
-- An output folder that isn't empty counts as an earlier split's if its `loading.json` reads as a loading list, and all its other files are named as chunks are.
+- An output folder that isn't empty counts as an earlier split's if its `loading.json` reads as a loading list with at least one chunk and no unknown field, and each other file is a chunk on that list that still matches its hash. Anything else, even a damaged chunk or an older split's, has to be removed by hand.
 - If two splits save to one folder at once, one may be refused as busy, with exit code 2.
 - An entry point has to be a function, and the only item of that name.
 - Names are made of ASCII letters, digits, `_` and `.`. In the text form, an item's can't start with a digit.

@@ -18,11 +18,23 @@ fn find_foreign_entry(folder: Path) -> Text? {
 
   // Other tools use such names too, so they only count beside a loading list of ours.
   first = try entries.first()
-  list = io.read("{folder}/{loading_list.file_name}") catch io.Error { reason: :missing, .. } {
+  bytes = io.read("{folder}/{loading_list.file_name}") catch io.Error { reason: :missing, .. } {
     return "{first.name}"
   }
 
-  _ = json.decode<LoadingList>(list) catch _ { return loading_list.file_name }
+  list = json.decode_strict<LoadingList>(bytes) catch _ { return loading_list.file_name }
+  if list.chunks.is_empty() { return loading_list.file_name }
+
+  // A chunk has to be on that list, and still have the contents that it was named for.
+  var numbers = Map<Str, Size>()
+  for number, chunk in list.chunks { numbers[chunk.file] = number }
+  for entry in entries {
+    name = "{entry.name}"
+    if name == loading_list.file_name { continue }
+    number = numbers.get(name) else return name
+    if loading_list.chunk_name(number, io.read("{folder}/{name}")) != name { return name }
+  }
+
   none
 }
 
