@@ -65,13 +65,20 @@ fn best_partner(book: Ledger, peers: Rows, id: u32) -> u32? {
   claim if result is some(partner) { book.has_room(id, partner) }
 
   group = book.groups[id]
-  screen_count = group.screens.count()
+  screens = group.screens.list()
   var best: u32? = none, best_price = F64.infinity(), tried = 0
   peers.visit_outward(id, peer => {
     other = book.groups[peer]
-    requests_saved = group.screens.count_shared(other.screens)
+
+    // Comparing whole sets takes a step for every 64 screens, however few the group has.
+    requests_saved = if screens.size < group.screens.key().size {
+      screens.count(screen => other.screens.has(screen))
+    } else {
+      group.screens.count_shared(other.screens)
+    }
+
     if requests_saved > 0 {
-      unused = F64(screen_count - requests_saved) * F64(other.bytes)
+      unused = F64(screens.size - requests_saved) * F64(other.bytes)
         + F64(other.screens.count() - requests_saved) * F64(group.bytes)
       price = unused / F64(requests_saved)
       if price < best_price and book.can_merge(id, peer) { (best, best_price) = (peer, price) }

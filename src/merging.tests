@@ -75,3 +75,16 @@ test "no screen is over its allowance, and no group stays small if a merge would
     }
   }
 }
+
+test "the merges don't depend on how far apart the screens' numbers are" (seed: Int) {
+  var rng = random.new(seed)
+  later_screens = List.filled_by(6, n => Size(n + 1))
+  close = List.filled_by(rng.below(20), _ => {
+    group(rng.sample(later_screens, 1 + rng.below(6)), 1 + rng.below(40))
+  })
+
+  // Each screen gets a word of its own, in the order that keeps the sets sorted as they were.
+  apart = close.map(one => group(one.screens.list().map(screen => 64 * (8 - screen)), one.bytes))
+  limits = Limits { min_bytes: rng.below(80), allowance: rng.below(120) }
+  expect merge_small(apart, 64 * 8, limits).hosts() == merge_small(close, 7, limits).hosts()
+}
