@@ -6,6 +6,8 @@
 - **Is the allowance for each merge, or for all of them?** For all of them together, which is the stricter reading.
 - **May read-only data be copied into several chunks?** The spec only forbids it for writable data. Here nothing is copied, so two references to one constant are always equal.
 - **What happens to code and data that no screen reaches?** It goes in a spare chunk that no screen loads. Dropping it would leave some writable data in no chunk at all.
+- **Should the loading list count toward the first download?** Here it doesn't. It covers every screen, so it's often larger than chunk 0. If a page fetches it before it starts, it should be counted, or divided by screen.
+- **May other programs write to the output folder during a split?** Here they shouldn't. The folder is swapped whole, so a file that arrives after the last check, while the new files are being synced, is lost. Saving file by file would never lose one, but a crash could then leave old chunks among the new.
 
 ## Rules that must always hold
 1. A screen never finds a piece missing: its loading list covers everything that it can reach.
@@ -14,7 +16,7 @@
 4. The reported download sizes are the sizes of the files, to the byte.
 5. The first download holds only what the first screen can reach.
 6. The chunks do just what the module did.
-7. A split, even a failed one, never leaves a mix of old and new chunks, or destroys a file that isn't the tool's.
+7. A split, even a failed one, never leaves a mix of old and new chunks, or destroys a file that isn't the tool's (but see the last question above).
 
 ## Other rules
 - A reference counts as reaching its item, even if it's never used, and so does code that a jump always skips.
@@ -25,6 +27,8 @@
 - The output folder's parent has to exist. The folder can't be a link, or hold one of the inputs.
 - An output folder that isn't empty counts as an earlier split's if its `loading.json` reads as a loading list with at least one chunk and no unknown field, and each other file is a chunk on that list that still matches its hash. Anything else, even a damaged chunk or an older split's, has to be removed by hand.
 - If two splits save to one folder at once, one may be refused as busy, with exit code 2.
+- A split that's killed may leave a hidden folder, `.partial-tree-of-NAME`, beside the output. The next split removes it.
+- A text input that isn't UTF-8 counts as a file that can't be read, with exit code 2.
 - An entry point has to be a function, and the only item of that name.
 - Names are made of ASCII letters, digits, `_` and `.`. In the text form, an item's can't start with a digit.
 - `run` calls a screen's entry points in order, each with an empty stack. Chunks stay loaded and variables keep their values from one screen to the next.
