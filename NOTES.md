@@ -1,13 +1,7 @@
 # Notes
 
 ## Open questions about the spec
-- **Which screen is the first download?** The spec doesn't say. It's the first one in the screens file, and every other screen is taken to open after it.
-- **May a small chunk be merged into the first download?** Here it never is, whatever the allowance, since the point of the tool is to keep that download small.
-- **Is the allowance for each merge, or for all of them?** For all of them together, which is the stricter reading.
-- **May read-only data be copied into several chunks?** The spec only forbids it for writable data. Here nothing is copied, so two references to one constant are always equal.
-- **What happens to code and data that no screen reaches?** It goes in a spare chunk that no screen loads. Dropping it would leave some writable data in no chunk at all.
-- **Should the loading list count toward the first download?** Here it doesn't. It covers every screen, so it's often larger than chunk 0. If a page fetches it before it starts, it should be counted, or divided by screen.
-- **May other programs write to the output folder during a split?** Here they shouldn't. The folder is swapped whole, so a file that arrives after the last check, while the new files are being synced, is lost. Saving file by file would never lose one, but a crash could then leave old chunks among the new.
+None.
 
 ## Rules that must always hold
 1. A screen never finds a piece missing: its loading list covers everything that it can reach.
@@ -16,10 +10,22 @@
 4. The reported download sizes are the sizes of the files, to the byte.
 5. The first download holds only what the first screen can reach.
 6. The chunks do just what the module did.
-7. A split, even a failed one, never leaves a mix of old and new chunks, or destroys a file that isn't the tool's (but see the last question above).
+7. A split, even a failed one, never leaves a mix of old and new chunks, or destroys a file that isn't the tool's. No other program may write to the output folder during a split.
+8. A later call never finds a piece missing, whatever was merged and whichever screens were opened before.
+9. Code that's only behind a later link is never in the first download.
+10. No chunk is fetched twice in a run, so no variable is ever reset.
 
 ## Other rules
-- A reference counts as reaching its item, even if it's never used, and so does code that a jump always skips.
+- The first screen listed is the first download, and nothing is merged into it.
+- The allowance covers all merges together.
+- Nothing is copied, and unreached items go in the spare chunk.
+- The loading list isn't counted in any size, since a page can name its first chunk directly.
+- A reference counts as reaching its item, even if it's never used, and so does code that a jump always skips. A later link never does.
+- A later link that's never run still has to name an entry point, and still counts for where its screen leads.
+- `assemble` accepts a later link to any item, since it doesn't know the entry points. A module with a later link to an item that doesn't exist is damaged, even if no screen reaches the link.
+- A later call that's past `--max-steps` fetches nothing. An error inside a later call is reported under the screen that was opened.
+- `run` stops with exit code 1 at a later call whose target no screen on the loading list has as an entry point. No split writes such a list.
+- A loading list with no `leads_to`, from before there were later links, still runs, and its folder can still be replaced.
 - A screen's unused bytes are the records in its chunks that neither it nor the first screen can reach.
 - The spare chunk is never merged, and there's none if every item is reached.
 - The same module, screens and options always give the same files.
