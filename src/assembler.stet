@@ -83,8 +83,13 @@ fn unquote(definition: Definition) -> Text fails Mistake {
 
 fn put_cells(edit body: List<u8>, definition: Definition, symbols: Symbols) fails Mistake {
   for word in definition.value.words() {
-    op: Op = if word[0].is_digit() or word[0] == '-' { :push } else { :ref }
-    put_instruction(edit body, op, word, definition.head, symbols)
+    op: Op = match word[0] {
+      '0'..='9' | '-' => :push
+      '@' => :ref_later
+      else => :ref
+    }
+
+    put_instruction(edit body, op, word.trim_prefix("@"), definition.head, symbols)
   }
 }
 
@@ -128,7 +133,7 @@ fn put_instruction(edit body: List<u8>, op: Op, operand: Str, line: Line, symbol
       leb128.put_signed(edit body, number)
     }
     :offset => body.put_le32(0)
-    :local => {
+    :local | :later => {
       target = symbols.ids.get(operand) else fail line.mistake("unknown name {operand}")
       bytes = target.le_bytes()
       body.extend(bytes[..symbols.width])

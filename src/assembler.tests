@@ -23,6 +23,17 @@ test "each kind of item and operand, worked by hand" {
   ])
 }
 
+test "later links, worked by hand" {
+  expect assemble("function f\ncall_later g\nref_later f\nfunction g\nvariable v @g g") == concat([
+    "BCM1",
+    [1, 3, 0, 0, 0],
+    [0, 4, 20, 1, 21, 0],
+    [0, 0],
+    [2, 4, 21, 1, 1, 1],
+    [1, 'f', 1, 'g', 1, 'v'],
+  ])
+}
+
 test "links are as wide as the module needs" {
   count = each(256, 257)
   var text = ""
@@ -52,6 +63,9 @@ test "a mistake is reported with its line" {
   expect complaint("function f\na:\na:") == "line 3: the label a is defined twice"
   expect complaint("function f\na:\nfunction g\njump a") == "line 4: unknown label a"
   expect complaint("function f\ncall_import f") == "line 2: only the splitter can write call_import"
+  expect complaint("function f\ncall_later g") == "line 2: unknown name g"
+  expect complaint("constant c @") == "line 1: ref_later takes an operand"
+  expect complaint("constant c @@c") == "line 1: unknown name @c"
   expect complaint("text t hello") == "line 1: expected text in double quotes"
   expect complaint("constant c 9223372036854775808")
     == "line 1: 9223372036854775808 isn't a 64-bit whole number"

@@ -66,7 +66,8 @@ pub spec fn is_complete(items: [Item], width: Width, links: Links) -> Bool {
 
   every from, item in items {
     every to: Int {
-      links.names(from, to) == plain.mentions(item.code(), width, to)
+      links.names(from, to) == plain.mentions(item.code(), width, to, is_later: false)
+        and links.names_later(from, to) == plain.mentions(item.code(), width, to, is_later: true)
     }
   }
 }
@@ -94,6 +95,7 @@ pub spec fn are_links_of(code: [u8], width: Width, links: [Link], end: Int) -> B
     link.site < end
       and is_link(code, link.site, width)
       and argument_at(code, link.site, width) == link.target
+      and plain.is_later_at(code, link.site) == link.is_later
   })
     and (every late in 0..links.size {
       every early in 0..late { links[early].site < links[late].site }
@@ -131,6 +133,7 @@ pub spec fn is_allowed(
   plain.is_whole(code, at, width) and match op_at(code, at) {
     some(:call | :ref) => argument_at(code, at, width) < item_count
     some(:call_import | :ref_import) => allows_imports
+    some(:call_later | :ref_later) => allows_imports or argument_at(code, at, width) < item_count
     else => true
   }
 }
@@ -311,7 +314,7 @@ fn read_name(edit input: cursor.Cursor) -> Str {
   name.utf8() else fail Damaged { fault: :bad_name, offset }
 }
 
-// Checks each item's body, and collects the local links.
+// Checks each item's body, and collects the links other than imports.
 type Checker {
   width: Width,
   item_count: u32,
@@ -380,9 +383,17 @@ fn Checker.check_instructions(edit self, kind: Kind, body: [u8]) fails BadBody {
     next = bytecode.read(body, at, @width) else fail BadBody { fault: :bad_instruction, site }
     if kind is not :function and not next.op.is_cell { fail BadBody { fault: :not_a_cell, site } }
     match next.op.operand {
-      :local => {
-        if not 0 <= next.argument < @item_count { fail BadBody { fault: :bad_link, site } }
-        @links.all.push(Link { site, target: u32(next.argument) })
+      :local | :later => {
+        // In a chunk, a later link may name an item of any other, as an import does.
+        is_later = next.op.operand is :later
+        id_count = if is_later and @allows_imports {
+          bytecode.capacity(@width)
+        } else {
+          Int(@item_count)
+        }
+
+        if not 0 <= next.argument < id_count { fail BadBody { fault: :bad_link, site } }
+        @links.all.push(Link { site, target: u32(next.argument), is_later })
       }
       :foreign => if not @allows_imports { fail BadBody { fault: :import_in_module, site } }
       :offset => @jumps.push((site, next.argument))

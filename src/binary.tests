@@ -78,3 +78,21 @@ test "a chunk may have imports, but its local links stay inside it" {
   expect decode_chunk(file + [0]) fails Damaged { fault: :trailing_bytes, offset: 19 }
   expect decode_chunk(sample) fails Damaged { fault: :wrong_magic, offset: 0 }
 }
+
+test "a later link stays inside a module, but may leave a chunk" {
+  expect decode_module(module_of(:function, [20, 0, 3, 0, 21, 0])).links.all
+      .map(link => link.is_later)
+    == [true, false, true]
+  expect decode_module(module_of(:constant, [20, 0])) fails Damaged {
+    fault: :not_a_cell,
+    offset: 11,
+  }
+
+  opcode = u8(each(20, 21))
+  expect decode_module(module_of(:function, [opcode, 1])) fails Damaged {
+    fault: :bad_link,
+    offset: 11,
+  }
+
+  expect decode_chunk(chunk_header(1, 1, 7) + [0, 2, opcode, 255]).items.size == 1
+}

@@ -27,6 +27,7 @@ pub type Operand =
   | offset   // four bytes, counted from the start of the function
   | local    // a link to an item of the same file, by its position there
   | foreign  // a link to an item of another chunk, by its position among all the chunks
+  | later    // a link to an entry point, by its position in the module or among all the chunks
 
 // An operation's position in this table is its opcode. README.md says what each does.
 pub table Op   | operand: Operand | is_cell: Bool {
@@ -50,6 +51,8 @@ pub table Op   | operand: Operand | is_cell: Bool {
   load         | :nothing         | false
   store        | :nothing         | false
   print        | :nothing         | false
+  call_later   | :later           | false
+  ref_later    | :later           | true
 }
 
 pub const offset_size = 4
@@ -94,7 +97,7 @@ pub inline fn read(code: [u8], at: Size, width: Width) -> Instruction? {
     :nothing => 0
     :number => try leb128.read_signed(code, edit end)
     :offset => try read_fixed(code, edit end, offset_size)
-    :local | :foreign => try read_fixed(code, edit end, width)
+    :local | :foreign | :later => try read_fixed(code, edit end, width)
   }
 
   Instruction { op, argument, end }

@@ -3,11 +3,14 @@ test "instructions, worked by hand" {
   expect read([9, 3, 0x34, 0x12], 1, 2) == Instruction { op: :call, argument: 0x1234, end: 4 }
   expect read([7, 1, 0, 0, 1], 0, 1) == Instruction { op: :jump, argument: 0x100_0001, end: 5 }
   expect read([19], 0, 1) == Instruction { op: :print, argument: 0, end: 1 }
+  expect read([20, 8], 0, 1) == Instruction { op: :call_later, argument: 8, end: 2 }
+  expect read([21, 1, 2, 3], 0, 3) == Instruction { op: :ref_later, argument: 0x3_0201, end: 4 }
 }
 
 test "an unknown opcode or a short operand isn't an instruction" {
   expect read([], 0, 1) is none
   expect read([20], 0, 1) is none
+  expect read([22, 0, 0, 0, 0], 0, 1) is none
   expect read([0, 0x80], 0, 1) is none
   expect read([3, 0, 0], 0, 3) is none
   expect read([7, 0, 0, 0], 0, 1) is none

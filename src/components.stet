@@ -1,7 +1,7 @@
 // Collapses each cycle of links into one node, so that a single pass in order can carry a fact from
 // every item to all that it reaches. This is Tarjan's algorithm, with a stack of its own, since a
 // chain of calls can be as long as the module.
-import ./graph { Links }
+import ./graph { Link, Links }
 
 pub data Edge { from: u32, to: u32 }
 
@@ -143,9 +143,10 @@ inline fn Search.step(edit self) {
     return
   }
 
-  target = @links.all[visit.next_link].target
+  Link { target, is_later, .. } = @links.all[visit.next_link]
   proof graph.link_leads(@links, visit.item, visit.next_link)
   @path[top].next_link += 1
+  if is_later { return }
   if @visit_number[target] == unset {
     @enter(target)
   } else if @found.of_item[target] == unset {
@@ -192,6 +193,7 @@ fn Components.add(edit self, members: [u32], links: Links) {
   for item in members { @of_item[item] = from }
   for item in members {
     for link in links.of(item) {
+      if link.is_later { continue }
       to = @of_item[link.target]
       if to != from { @edges.push(Edge { from, to }) }
     }

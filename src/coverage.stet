@@ -83,9 +83,11 @@ fn is_closed(links: Links, grouped: Grouping) -> Bool {
     here = grouped.of_item[item]
     for at in links.starts[item]..links.starts[item + 1] {
       invariant every done in links.starts[item]..at {
-        done < links.all.size and passes_on(grouped, item, links.all[done].target)
+        done < links.all.size
+          and (links.all[done].is_later or passes_on(grouped, item, links.all[done].target))
       }
 
+      if links.all[at].is_later { continue }
       there = grouped.of_item[links.all[at].target]
       if there != here and not grouped.groups[there].screens.has_all(grouped.groups[here].screens) {
         return false

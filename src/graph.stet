@@ -1,8 +1,9 @@
-// Which items each item names, by a call or a reference.
+// Which items each item names, by a call or a reference. Later links are in the table too, but no
+// route goes through one.
 import ./bytecode { ItemId }
 
 // `site` is where the instruction that has the link starts, within its item's body.
-pub data Link { site: u32, target: ItemId }
+pub data Link { site: u32, target: ItemId, is_later: Bool }
 
 // The links of item n are those from `starts[n]` up to `starts[n + 1]`, in the order of their
 // sites.
@@ -10,19 +11,28 @@ pub data Links { starts: List<Size>, all: List<Link> }
 
 pub fn Links.of(self, item: ItemId) -> [Link] {
   require item < @starts.size - 1, @starts[item] <= @starts[Int(item) + 1] <= @all.size
-  claim every link in result { @leads_to(item, link.target) }
+  claim every link in result { link.is_later or @leads_to(item, link.target) }
 
-  prove every at in @starts[item]..@starts[Int(item) + 1] { @leads_to(item, @all[at].target) } by {
+  prove every at in @starts[item]..@starts[Int(item) + 1] {
+    @all[at].is_later or @leads_to(item, @all[at].target)
+  } by {
     link_leads(self, item, at)
   }
 
   @all[@starts[item]..@starts[Int(item) + 1]]
 }
 
-// Whether item `from` calls or refers to item `to`.
+// Whether item `from` calls or refers to item `to`, other than by a later link.
 pub spec fn Links.names(self, from: Int, to: Int) -> Bool {
-  0 <= from < @starts.size - 1
-    and any at in @starts[from]..@starts[from + 1] { at < @all.size and @all[at].target == to }
+  0 <= from < @starts.size - 1 and any at in @starts[from]..@starts[from + 1] {
+    at < @all.size and @all[at].target == to and not @all[at].is_later
+  }
+}
+
+pub spec fn Links.names_later(self, from: Int, to: Int) -> Bool {
+  0 <= from < @starts.size - 1 and any at in @starts[from]..@starts[from + 1] {
+    at < @all.size and @all[at].target == to and @all[at].is_later
+  }
 }
 
 // Items in order, with no limit on how many.
@@ -55,8 +65,9 @@ pub proof fn leads_to_itself(links: Links, item: ItemId) {
 pub proof fn link_leads(links: Links, from: ItemId, at: Int) {
   require from + 1 < links.starts.size, links.starts[from] <= at < links.starts[from + 1]
   require at < links.all.size
-  claim links.leads_to(from, links.all[at].target)
+  claim links.all[at].is_later or links.leads_to(from, links.all[at].target)
 
+  if links.all[at].is_later { return }
   prove links.names(from, links.all[at].target)
 
   found_route(links, from, links.all[at].target, Route { items: [from, links.all[at].target] })

@@ -31,6 +31,22 @@ test "a screen needs what it calls, what it refers to, and what that data refers
   expect grouping.groups[grouping.of_item[1]].bytes == 4 + 4
 }
 
+test "a later link reaches nothing, and closes no cycle" {
+  grouping = grouping_of(
+    """
+      function home
+        ref routes
+      constant routes @shop @help
+      function shop
+        call_later help
+      function help
+        call shop
+      """,
+    "home: home\nshop: shop\nhelp: help",
+  )
+  expect List.filled_by(4, item => grouping.screens_of(item)) == [[0, 1, 2], [0, 1, 2], [1, 2], [2]]
+}
+
 test "groups match a plain search from each screen" (seed: Int) {
   sketch = samples.sketch(seed)
   grouping = grouping_of(sketch.assembly(), sketch.screens_file())

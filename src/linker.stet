@@ -3,7 +3,7 @@
 // The items are numbered again, so that each chunk provides one run of ids. An import is then just
 // an id, of the same width as the link that it replaces, and a chunk needs no table of imports or
 // exports. The loader binds an import when it's used, so a merged chunk can hold code whose imports
-// the current screen never loads.
+// the current screen never loads. A later link always holds its target's new id.
 part proofs/linker
 
 import ./binary { Item, Module }
@@ -216,6 +216,10 @@ spec fn is_same_instruction(
 ) -> Bool {
   (op, argument) = (op_at(before, at), argument_at(before, at, width))
   (new_op, new_argument) = (op_at(after, at), argument_at(after, at, width))
+  if op is some(:call_later | :ref_later) {
+    return new_op == op and new_id.get(argument) is some(id) and new_argument == id
+  }
+
   if op is not some(:call | :ref) { return new_op == op and new_argument == argument }
 
   target = new_id.get(argument) else return false
@@ -266,13 +270,19 @@ fn relink(edit code: [u8], links: [Link], width: Width, new_id: [ItemId], run: R
 
 // Returns the instruction that calls or refers to `target` from a chunk with these ids.
 fn retarget(op: Op, target: ItemId, first_id: ItemId, item_count: Size) -> (Op, u32) {
-  require op is :call | :ref
+  require op is :call | :ref | :call_later | :ref_later
 
-  // It still names the same item, and is an import just when that's in another chunk.
-  claim (result.0.operand is :local) == (first_id <= target < first_id + item_count)
+  // It still names the same item. A plain link is an import just when that's in another chunk.
+  claim op.operand is :later
+    or (result.0.operand is :local) == (first_id <= target < first_id + item_count)
   claim target == if result.0.operand is :local { first_id + result.1 } else { result.1 }
-  claim if op is :call { result.0 is :call | :call_import } else { result.0 is :ref | :ref_import }
+  claim match op {
+    :call => result.0 is :call | :call_import
+    :ref => result.0 is :ref | :ref_import
+    else => result.0 == op
+  }
 
+  if op.operand is :later { return (op, target) }
   if first_id <= target and target - first_id < item_count { return (op, target - first_id) }
   (if op is :call { :call_import } else { :ref_import }, target)
 }

@@ -21,12 +21,18 @@ test "links inside a chunk stay local, and the others become imports" {
     == concat(["BCC1", [1, 2, 0, 0, 0, 1, 0, 0, 0], [0, 6, 4, 0, 3, 0, 1, 1], [2, 4, 1, 0, 2, 0]])
 }
 
+test "a later link holds its target's new id, even inside one chunk" {
+  file = assembler.assemble("function f\ncall_later f\nref_later g\nfunction g\nconstant c @f")
+  linked = link(binary.decode_module(file), [[1], [2, 0]])
+  expect linked.files[1][binary.chunk_header_size..] == [1, 2, 21, 2, 0, 4, 20, 2, 21, 0]
+}
+
 // Lists an item's instructions, with each link given as the id that it resolves to.
-fn meaning(item: Item, width: Width, resolve_local: fn(Int) -> Int) -> List<(Op, Int)> {
+fn meaning(item: Item, width: Width, resolve: fn(Op, Int) -> Int) -> List<(Op, Int)> {
   var instructions = List<(Op, Int)>(), at: Size = 0
   while bytecode.read(item.body, at, width) is some(next) {
     instructions.push(match next.op {
-      :call | :ref => (next.op, resolve_local(next.argument))
+      :call | :ref | :call_later | :ref_later => (next.op, resolve(next.op, next.argument))
       :call_import => (:call, next.argument)
       :ref_import => (:ref, next.argument)
       else => (next.op, next.argument)
@@ -56,8 +62,11 @@ test "however the items are divided, each keeps its size and its meaning" (seed:
       if before.kind is :text {
         expect after.body == before.body
       } else {
-        expect meaning(after, chunk.width, local => chunk.first_id + local)
-          == meaning(before, program.width, local => linked.new_id[local])
+        expect meaning(after, chunk.width, (op, to) => if op is :call | :ref {
+          chunk.first_id + to
+        } else {
+          to
+        }) == meaning(before, program.width, (_, to) => linked.new_id[to])
       }
     }
   }

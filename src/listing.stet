@@ -39,6 +39,6 @@ fn operand_text(instruction: Instruction, first_id: ItemId) -> Text {
     :nothing => ""
     :number | :offset => " {instruction.argument}"
     :local => " #{instruction.argument + first_id}"
-    :foreign => " #{instruction.argument}"
+    :foreign | :later => " #{instruction.argument}"
   }
 }

@@ -3,7 +3,12 @@ import ./binary { Chunk }
 import ./bytecode { Instruction, Kind, Width }
 
 // A reference holds an item's id among all the chunks, so it means the same in each of them.
-type Value = number(Int) | reference(Int)
+type Value = number(Int) | reference(Int) | later(Int)
+
+// A later reference is compared and called as the plain one to the same function.
+fn Value.plain(self) -> Value {
+  if self is :later(id) { :reference(id) } else { self }
+}
 
 type Loaded { kind: Kind, body: List<u8>, width: Width, first_id: Int, cells: List<Value> }
 
@@ -53,6 +58,7 @@ fn Loaded.operand(self, instruction: Instruction) -> Value {
   match instruction.op.operand {
     :local => :reference(@first_id + instruction.argument)
     :foreign => :reference(instruction.argument)
+    :later => :later(instruction.argument)
     :number | :offset | :nothing => :number(instruction.argument)
   }
 }
@@ -81,8 +87,8 @@ pub fn Machine.run<E>(edit self, entry: Int, max_steps: Size, print: fn([u8]) fa
 fn Machine.step<E>(edit self, next: Instruction, operand: Value, print: fn([u8]) fails E)
     fails Trap | E {
   match next.op {
-    :push | :ref | :ref_import => @push(operand)
-    :call | :call_import => @call(operand)
+    :push | :ref | :ref_import | :ref_later => @push(operand)
+    :call | :call_import | :call_later => @call(operand)
     :call_ref => @call(@pop())
     :exit => _ = @calls.pop()
     :jump => @jump(next.argument)
@@ -98,7 +104,7 @@ fn Machine.step<E>(edit self, next: Instruction, operand: Value, print: fn([u8])
     :subtract => @compute((a, b) => a -% b)
     :multiply => @compute((a, b) => a *% b)
     :less => @compute((a, b) => Int(a < b))
-    :equal => @push(:number(Int(@pop() == @pop())))
+    :equal => @push(:number(Int(@pop().plain() == @pop().plain())))
     :load => {
       (index, data) = (@pop_number(), @pop())
       @push(@item(data).cell(index))
@@ -131,8 +137,8 @@ fn Loaded.cell(self, index: Int) -> edit Value fails Trap {
 }
 
 fn Machine.call(edit self, callee: Value) fails Trap {
-  :reference(function) = callee else fail Trap.wrong_type
-  if @item(callee).kind is not :function { fail Trap.wrong_type }
+  :reference(function) = callee.plain() else fail Trap.wrong_type
+  if @item(callee.plain()).kind is not :function { fail Trap.wrong_type }
   if @calls.size == stack_limit { fail Trap.stack_full }
   @calls.push(Frame { function, at: 0 })
 }

@@ -61,6 +61,17 @@ test "a mistake stops the program" {
   expect output("a:, push 1, jump a", 2 * 1_048_576 + 1) == "stack_full"
 }
 
+test "a later reference is called and compared as a plain one, but isn't data" {
+  expect output("call_later g, ref_later g, call_ref") == "7 7"
+  expect output("call_later g", 3) == "7" and output("call_later g", 2) == "out_of_steps"
+  expect output("ref_later g, ref g, equal, print, ref g, ref_later g, equal, print") == "1 1"
+  expect output("ref_later g, dup, equal, print, ref_later g, ref_later f, equal, print") == "1 0"
+  expect output("ref_later g, ref f, equal, print, ref_later g, push 1, equal, print") == "0 0"
+  for use in ["print", "push 0, load", "push 0, push 0, store", "push 1, add"] {
+    for target in ["g", "v", "t"] { expect output("ref_later {target}, {use}") == "wrong_type" }
+  }
+}
+
 test "an import only has to be loaded when it's used" {
   file = assembler.assemble("function f\nref g\ndrop\npush 1\nprint\ncall g\nfunction g")
   linked = linker.link(binary.decode_module(file), [[0], [1]])

@@ -26,7 +26,7 @@ pub spec fn size_at(code: [u8], at: Int, width: Width) -> Int {
     :nothing => 0
     :number => leb128.signed_end(code[at + 1..], 0)
     :offset => 4
-    :local | :foreign => width
+    :local | :foreign | :later => width
   }
 }
 
@@ -36,7 +36,7 @@ pub spec fn argument_at(code: [u8], at: Int, width: Width) -> Int {
     :nothing => 0
     :number => leb128.first_signed(code[at + 1..])
     :offset => fixed_at(code, at + 1, 4)
-    :local | :foreign => fixed_at(code, at + 1, width)
+    :local | :foreign | :later => fixed_at(code, at + 1, width)
   }
 }
 
@@ -62,15 +62,21 @@ pub spec fn is_start(code: [u8], at: Int, width: Width) -> Bool {
   0 <= at < code.size and start_of(code, at, width) == at
 }
 
-// Whether an instruction starts at `at`, and is a call or a reference.
+// Whether an instruction starts at `at`, and is a call or a reference, later or not.
 pub spec fn is_link(code: [u8], at: Int, width: Width) -> Bool {
-  is_start(code, at, width) and op_at(code, at) is some(:call | :ref)
+  is_start(code, at, width) and op_at(code, at) is some(:call | :ref | :call_later | :ref_later)
 }
 
-// Whether the body has a call of this item, or a reference to it.
-pub spec fn mentions(code: [u8], width: Width, item: Int) -> Bool {
+pub spec fn is_later_at(code: [u8], at: Int) -> Bool {
+  op_at(code, at) is some(:call_later | :ref_later)
+}
+
+// Whether the body has a link to this item: a later one, or else a plain call or reference.
+pub spec fn mentions(code: [u8], width: Width, item: Int, is_later: Bool) -> Bool {
   any at in 0..code.size {
-    is_link(code, at, width) and argument_at(code, at, width) == item
+    is_link(code, at, width)
+      and argument_at(code, at, width) == item
+      and is_later_at(code, at) == is_later
   }
 }
 

@@ -3,7 +3,7 @@
 import random
 import ./bytecode { Kind }
 
-pub data Node { kind: Kind, links: List<Size>, padding: Size }
+pub data Node { kind: Kind, links: List<Size>, padding: Size, later: List<Size> = [] }
 pub data Sketch { nodes: List<Node>, screens: List<List<Size>> }
 
 // Most samples have a few screens, and some have more than fit in one or two words.
@@ -28,6 +28,14 @@ pub fn sketch(seed: Int) -> Sketch {
 
   var screens = List<List<Size>>()
   for _ in 0..screen_count { screens.push(rng.sample(functions, 1 + rng.below(2))) }
+
+  // Most samples have later links, which are all to entry points.
+  for _ in 0..if rng.chance(0.2) { 0 } else { rng.below(node_count + 1) } {
+    entries = screens[rng.below(screen_count)]
+    edit node = nodes[rng.below(node_count)]
+    if node.kind is not :text { node.later.push(entries[rng.below(entries.size)]) }
+  }
+
   Sketch { nodes, screens }
 }
 
@@ -43,10 +51,13 @@ pub fn Sketch.assembly(self) -> Text {
         for link in node.links {
           text.add(use_of(link, @nodes[link].kind, is_even(id + link)))
         }
+
+        for link in node.later { text.add("ref_later n{link}\ndrop\n") }
       }
       :constant | :variable => {
         text.add(" {id}" + " 0".repeat(node.padding))
         for link in node.links { text.add(" n{link}") }
+        for link in node.later { text.add(" @n{link}") }
       }
       :text => text.add(" \"t{id}{"-".repeat(node.padding)}\"")
     }

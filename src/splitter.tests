@@ -61,7 +61,9 @@ test "a screen can call a function that only an earlier screen reaches, and left
 // Returns instructions that no assembler was involved in. Numbers may be padded, their bytes may
 // look like links, and jumps go both ways over the links.
 fn random_code(edit rng: random.Rng, kind: Kind, width: Width, item_count: Int) -> List<u8> {
-  ops = Op.all.filter(op => op.operand is not :foreign and (kind is :function or op.is_cell))
+  ops = Op.all.filter(
+    op => op.operand is not :foreign | :later and (kind is :function or op.is_cell)
+  )
   var code = List<u8>(), starts = List<Size>(), jumps = List<Size>()
   for _ in 0..rng.below(12) {
     op: Op = if rng.chance(0.5) { ops[rng.below(3) % ops.size] } else { ops[rng.below(ops.size)] }
@@ -78,7 +80,7 @@ fn random_code(edit rng: random.Rng, kind: Kind, width: Width, item_count: Int) 
         code.put_le32(0)
       }
       :local => code.extend(u32(rng.below(item_count)).le_bytes()[..width])
-      :nothing | :foreign => {}
+      :nothing | :foreign | :later => {}
     }
 
     if kind is :function and op is :push and rng.chance(0.5) { code.push(u8(Int(Op.print))) }
