@@ -6,6 +6,7 @@ import system
 import ./assembler
 import ./binary
 import ./folder
+import ./later
 import ./listing
 import ./loader { Loader }
 import ./screens
@@ -78,7 +79,12 @@ fn split(module_file: cli.File, screens_file: cli.File, options: Split) {
   screens_text = io.read_text(screens_file.path())
   wanted = screens.parse(screens_text, program) catch e { fail refused(screens_file, e) }
 
-  output = splitter.split(program, wanted, options.min_chunk, options.allowance)
+  output = splitter.split(
+    program, wanted, options.min_chunk, options.allowance,
+  ) catch later.Stray(e) {
+    (item, target) = (program.names[e.item], program.names[e.target])
+    fail refused(module_file, "{item} has a later link to {target}, which isn't an entry point")
+  }
 
   out = options.out.path()
   if io.is_within(module_file.path(), out) or io.is_within(screens_file.path(), out) {

@@ -354,3 +354,73 @@ test "a folder is replaced just when all that it holds is as the last split left
     }
   })
 }
+
+const routes_source: [u8] = embed "../example/routes.asm"
+const routes_screens: [u8] = embed "../example/routes.txt"
+
+// As `with_example`, for the example that has later links.
+fn with_routes(scene: fn()) {
+  files = [("app.asm", routes_source), ("screens", routes_screens)]
+  scenarios.run(main, autostart: false, files: files, () => {
+    expect run_command("assemble app.asm -o app") == CommandResult {}
+    scene()
+  })
+}
+
+const split_routes = "split app screens -o out --min-chunk 0"
+
+test "a later link has to name an entry point, unless no screen reaches it" with scenarios {
+  with_routes(() => {
+    write_file("fewer", "signup: signup\npay: checkout\ntrailer: preview\n")
+    stray = refusal("app: routes has a later link to play, which isn't an entry point")
+    expect run_command("split app fewer -o out") == stray and saved_files().is_empty()
+
+    expect run_command(split_routes).exit_code == 0
+    before = saved_files()
+    expect run_command("split app fewer -o out") == stray and saved_files() == before
+
+    write_file("more", concat([routes_screens, "offer: old_offer"]))
+    expect run_command("split app more -o out")
+      == refusal("app: old_offer has a later link to old_page, which isn't an entry point")
+  })
+}
+
+test "show gives a later link's target by its id among all the chunks" with scenarios {
+  with_routes(() => {
+    expect run_command(split_routes).exit_code == 0
+    expect run_command("show out/0-4cc07d351f916fe7.chunk") == CommandResult {
+      stdout: """
+        #0 function
+          0: ref #4
+          2: print
+          3: push 20
+          5: call_later #8
+          7: print
+          8: push 1
+          10: call #1
+          12: push 1
+          14: call #1
+          16: ref #3
+          18: push 0
+          20: load
+          21: print
+        #1 function
+          0: ref #2
+          2: swap
+          3: load
+          4: call_ref
+        #2 constant
+          0: ref_later #0
+          2: ref_later #10
+          4: ref_later #11
+        #3 variable
+          0: push 0
+        #4 text
+          "Welcome"
+
+        """,
+    }
+
+    expect run_command("show out/{saved_list().chunks[3].file}").stdout.contains(" ref_later #10\n")
+  })
+}

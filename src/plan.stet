@@ -6,6 +6,7 @@ import ./binary { Module }
 import ./bytecode { ItemId }
 import ./coverage
 import ./grouping { Group, Grouping, sizes_of }
+import ./later
 import ./ledger { Ledger }
 import ./linker
 import ./merging { Limits }
@@ -23,29 +24,40 @@ pub data Plan {
 // `min_chunk_bytes` is the size of a file, with its header.
 pub fn make(program: Module, screens: [Screen], min_chunk_bytes: Size, allowance: Size) -> Plan {
   // Each screen loads the chunk of every item that it or the first screen can reach.
-  claim every screen in 0..screens.size {
-    every item in 0..program.items.size {
-      if needs(program.links, screens, screen, item) {
-        result.loads[screen].has(result.chunk_of[item])
+  claim if succeeds {
+    every screen in 0..screens.size {
+      every item in 0..program.items.size {
+        if needs(program.links, screens, screen, item) {
+          result.loads[screen].has(result.chunk_of[item])
+        }
       }
     }
   }
 
   // The first download is chunk 0. It has just what the first screen can reach.
-  claim screens.size > 0 and every chunk: Int { result.loads[0].has(chunk) == (chunk == 0) }
-  claim every item, chunk in result.chunk_of {
-    (chunk == 0) == program.links.reaches(screens[0].entries, item)
+  claim if succeeds {
+    screens.size > 0 and every chunk: Int { result.loads[0].has(chunk) == (chunk == 0) }
+  }
+
+  claim if succeeds {
+    every item, chunk in result.chunk_of {
+      (chunk == 0) == program.links.reaches(screens[0].entries, item)
+    }
   }
 
   // Every item, and so every variable, is in its chunk once, and in no other.
-  claim result.chunk_of.size == program.items.size
-  claim is_placed(result.chunk_of, result.chunks)
-  claim linker.is_division(result.chunks, program.items.size)
+  claim if succeeds {
+    result.chunk_of.size == program.items.size
+      and is_placed(result.chunk_of, result.chunks)
+      and linker.is_division(result.chunks, program.items.size)
+  }
 
   // A screen's count is the size of all that it loads and can't reach, and is within the allowance.
-  claim result.unused.size == result.loads.size == screens.size
-  claim every screen, bytes in result.unused {
-    bytes == result.unreached_bytes(program, screens, screen) and bytes <= allowance
+  claim if succeeds { result.unused.size == result.loads.size == screens.size }
+  claim if succeeds {
+    every screen, bytes in result.unused {
+      bytes == result.unreached_bytes(program, screens, screen) and bytes <= allowance
+    }
   }
 
   grouped = grouping.group_items(program, screens)
@@ -61,6 +73,7 @@ pub fn make(program: Module, screens: [Screen], min_chunk_bytes: Size, allowance
   }
 
   if loads[0].list() != [0] { panic("the first screen doesn't load just the first chunk") }
+  if later.find_stray(program.links, screens, grouped) is some(stray) { fail stray }
 
   chunk_of = grouped.of_item.map(group => chunk_of_group[group])
   plan = Plan { chunks: place(chunk_of, survivors.size), chunk_of, loads, unused: copy book.unused }

@@ -25,51 +25,69 @@ pub fn split(program: Module, screens: [Screen], min_chunk_bytes: Size, allowanc
   spec files = result.linked.files
 
   // Every item, and so every variable, is in just one file, where it names what it named before.
-  claim linker.is_division(result.chunks, program.items.size)
-  claim files.size == result.chunks.size and every chunk, file in files {
-    first_id = linker.first_id_of(result.chunks, chunk)
-    linker.holds(file, program, result.chunks[chunk], first_id, result.linked.new_id)
+  claim if succeeds { linker.is_division(result.chunks, program.items.size) }
+  claim if succeeds {
+    files.size == result.chunks.size and every chunk, file in files {
+      first_id = linker.first_id_of(result.chunks, chunk)
+      linker.holds(file, program, result.chunks[chunk], first_id, result.linked.new_id)
+    }
   }
 
   // A screen starts at its own entry points, and loads all that it or the first screen can reach.
-  claim result.linked.new_id.size == program.items.size
-    and linker.is_numbered(result.chunks, result.linked.new_id, result.chunks.size)
-  claim result.list.screens.size == screens.size and every at, listed in result.list.screens {
-    listed.name == screens[at].name
-      and listed.entries == screens[at].entries.map(entry => result.linked.new_id[entry])
+  claim if succeeds {
+    result.linked.new_id.size == program.items.size
+      and linker.is_numbered(result.chunks, result.linked.new_id, result.chunks.size)
   }
 
-  claim every screen in 0..screens.size {
-    every item in 0..program.items.size {
-      if needs(program.links, screens, screen, item) { result.loads(screen, item) }
+  claim if succeeds {
+    result.list.screens.size == screens.size and every at, listed in result.list.screens {
+      listed.name == screens[at].name
+        and listed.entries == screens[at].entries.map(entry => result.linked.new_id[entry])
+    }
+  }
+
+  claim if succeeds {
+    every screen in 0..screens.size {
+      every item in 0..program.items.size {
+        if needs(program.links, screens, screen, item) { result.loads(screen, item) }
+      }
     }
   }
 
   // The first screen loads only chunk 0, which has just what it can reach.
-  claim screens.size > 0 and result.list.screens[0].chunks == [0]
-  claim every item in 0..program.items.size {
-    result.has(0, item) == program.links.reaches(screens[0].entries, item)
+  claim if succeeds { screens.size > 0 and result.list.screens[0].chunks == [0] }
+  claim if succeeds {
+    every item in 0..program.items.size {
+      result.has(0, item) == program.links.reaches(screens[0].entries, item)
+    }
   }
 
   // What else a screen loads is counted exactly, and is within the allowance.
-  claim every screen, listed in result.list.screens {
-    listed.unused_bytes <= allowance
-      and listed.unused_bytes == total(program.sizes(), item => {
-        result.loads(screen, item) and not needs(program.links, screens, screen, item)
-      })
+  claim if succeeds {
+    every screen, listed in result.list.screens {
+      listed.unused_bytes <= allowance
+        and listed.unused_bytes == total(program.sizes(), item => {
+          result.loads(screen, item) and not needs(program.links, screens, screen, item)
+        })
+    }
   }
 
   // The sizes are those of the files, and a file has nothing but its header and its records.
-  claim result.list.chunks.size == files.size and every chunk, listed in result.list.chunks {
-    listed.bytes == files[chunk].size
-      and listed.bytes
-        == binary.chunk_header_size + result.chunks[chunk].sum(id => program.items[id].record.size)
+  claim if succeeds {
+    result.list.chunks.size == files.size and every chunk, listed in result.list.chunks {
+      listed.bytes == files[chunk].size
+        and listed.bytes
+          == binary.chunk_header_size
+            + result.chunks[chunk].sum(id => program.items[id].record.size)
+    }
   }
 
-  claim every listed in result.list.screens {
-    (every chunk in listed.chunks { chunk < files.size })
-      and (every at in 1..listed.chunks.size { listed.chunks[at - 1] < listed.chunks[at] })
-      and listed.download_bytes == listed.chunks.sum(chunk => files[chunk].size)
+  claim if succeeds {
+    every listed in result.list.screens {
+      (every chunk in listed.chunks { chunk < files.size })
+        and (every at in 1..listed.chunks.size { listed.chunks[at - 1] < listed.chunks[at] })
+        and listed.download_bytes == listed.chunks.sum(chunk => files[chunk].size)
+    }
   }
 
   layout = plan.make(program, screens, min_chunk_bytes, allowance)

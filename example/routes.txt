@@ -1,0 +1,4 @@
+signup: signup
+pay: checkout
+player: play
+trailer: preview
