@@ -22,3 +22,15 @@ pub fn find_stray(links: Links, screens: [Screen], grouped: Grouping) -> Stray? 
 
   none
 }
+
+// Takes each screen's entry points, and returns the first screen that lists each of them.
+pub fn screens_by_entry(entries: [List<ItemId>]) -> Map<ItemId, Size> {
+  var found = Map<ItemId, Size>()
+  for screen, listed in entries {
+    for entry in listed {
+      if not found.has(entry) { found[entry] = screen }
+    }
+  }
+
+  found
+}

@@ -3,10 +3,20 @@
 import io
 import json
 import ./binary
+import ./bytecode { ItemId }
+import ./later
 import ./loading_list { LoadingList }
 import ./machine { Machine }
 
-pub type Loader { folder: Path, list: LoadingList, fetched: Set<Size>, machine: Machine }
+pub type Loader { site: Site, machine: Machine }
+
+type Site {
+  folder: Path,
+  list: LoadingList,
+  screen_of: Map<ItemId, Size>,  // the screen that a later call of each entry point fetches
+  fetched_chunks: Set<Size> = Set(),
+  fetched_screens: Set<Size> = Set(),  // so that each later call needn't go through a whole list
+}
 
 pub data CannotOpen { message: Text }
 
@@ -20,29 +30,54 @@ pub fn Loader.new(folder: Path) -> Loader {
     fail CannotOpen { message: "{loading_list.file_name}: {e}" }
   }
 
-  Loader { folder, list, fetched: Set(), machine: Machine.new() }
+  screen_of = later.screens_by_entry(list.screens.map(screen => screen.entries))
+  Loader { site: Site { folder, list, screen_of }, machine: Machine.new() }
 }
 
 // `max_steps` applies to each of the screen's entry points.
 pub fn Loader.open<E>(edit self, name: Str, max_steps: Size, print: fn([u8]) fails E) {
-  screen = @list.screens.first_where(listed => listed.name == name)
+  screen = @site.list.screens.find_where(listed => listed.name == name)
     else fail CannotOpen { message: "there's no screen called {name}" }
 
-  var bytes = 0
   {
-    for number in screen.chunks {
-      if @fetched.add(number) { bytes += @fetch(number) }
+    print(notice(name, @site.fetch_screen(edit @machine, screen)))
+    for entry in copy @site.list.screens[screen].entries {
+      @machine.run(
+        entry,
+        max_steps,
+        print,
+        (edit device, target) => @site.fetch_later(edit device, u32(target)),
+      )
     }
-
-    print("[{name}: fetched {bytes} bytes]")
-    for entry in screen.entries { @machine.run(entry, max_steps, print) }
   } catch machine.Trap(trap) {
     fail CannotOpen { message: "{name} stopped: {trap.message}" }
   }
 }
 
+fn notice(screen: Str, bytes: Int) -> Text { "[{screen}: fetched {bytes} bytes]" }
+
+// Returns a notice if anything was missing.
+fn Site.fetch_later(edit self, edit device: Machine, target: ItemId) -> Text? {
+  screen = @screen_of.get(target)
+    else fail CannotOpen { message: "the loading list has no entry point #{target}" }
+  bytes = @fetch_screen(edit device, screen)
+  if bytes > 0 { notice(@list.screens[screen].name, bytes) } else { none }
+}
+
+// Returns the size of the chunks that were missing.
+fn Site.fetch_screen(edit self, edit device: Machine, screen: Size) -> Int {
+  if @fetched_screens.has(screen) { return 0 }
+  var bytes = 0
+  for number in @list.screens[screen].chunks {
+    if @fetched_chunks.add(number) { bytes += @fetch_chunk(edit device, number) }
+  }
+
+  @fetched_screens.add(screen)
+  bytes
+}
+
 // Returns the chunk's size.
-fn Loader.fetch(edit self, number: Size) -> Size {
+fn Site.fetch_chunk(self, edit device: Machine, number: Size) -> Size {
   listed = @list.chunks.get(number)
     else fail CannotOpen { message: "the loading list has no chunk {number}" }
   file = io.read("{@folder}/{listed.file}")
@@ -51,6 +86,6 @@ fn Loader.fetch(edit self, number: Size) -> Size {
   }
 
   chunk = binary.decode_chunk(file) catch e { fail CannotOpen { message: "{listed.file}: {e}" } }
-  @machine.load(chunk)
+  device.load(chunk)
   file.size
 }

@@ -64,8 +64,15 @@ fn Loaded.operand(self, instruction: Instruction) -> Value {
 }
 
 // Calls a function with an empty stack. Variables keep their values from one call to the next.
-pub fn Machine.run<E>(edit self, entry: Int, max_steps: Size, print: fn([u8]) fails E)
-    fails Trap | E {
+// Before each later call, `fetch` is given the function's id, and has to load all that it needs.
+// It may return a line to print.
+pub fn Machine.run<E>(
+  edit self,
+  entry: Int,
+  max_steps: Size,
+  print: fn([u8]) fails E,
+  fetch: fn(edit Machine, Int) -> Text? fails Trap | E,
+) fails Trap | E {
   @stack.clear()
   @calls.clear()
   @call(:reference(entry))
@@ -80,16 +87,25 @@ pub fn Machine.run<E>(edit self, entry: Int, max_steps: Size, print: fn([u8]) fa
     if steps_left == 0 { fail Trap.out_of_steps }
     steps_left -= 1
     frame.at = next.end
-    @step(next, function.operand(next), print)
+    @step(next, function.operand(next), print, fetch)
   }
 }
 
-fn Machine.step<E>(edit self, next: Instruction, operand: Value, print: fn([u8]) fails E)
-    fails Trap | E {
+fn Machine.step<E>(
+  edit self,
+  next: Instruction,
+  operand: Value,
+  print: fn([u8]) fails E,
+  fetch: fn(edit Machine, Int) -> Text? fails Trap | E,
+) fails Trap | E {
   match next.op {
     :push | :ref | :ref_import | :ref_later => @push(operand)
-    :call | :call_import | :call_later => @call(operand)
-    :call_ref => @call(@pop())
+    :call | :call_import => @call(operand)
+    :call_ref | :call_later => {
+      callee = if next.op is :call_ref { @pop() } else { operand }
+      if callee is :later(id) and fetch(edit self, id) is some(line) { print(line) }
+      @call(callee.plain())
+    }
     :exit => _ = @calls.pop()
     :jump => @jump(next.argument)
     :jump_if_zero => if @pop_number() == 0 { @jump(next.argument) }
@@ -137,8 +153,8 @@ fn Loaded.cell(self, index: Int) -> edit Value fails Trap {
 }
 
 fn Machine.call(edit self, callee: Value) fails Trap {
-  :reference(function) = callee.plain() else fail Trap.wrong_type
-  if @item(callee.plain()).kind is not :function { fail Trap.wrong_type }
+  :reference(function) = callee else fail Trap.wrong_type
+  if @item(callee).kind is not :function { fail Trap.wrong_type }
   if @calls.size == stack_limit { fail Trap.stack_full }
   @calls.push(Frame { function, at: 0 })
 }

@@ -12,14 +12,24 @@ fn whole(program: Module) -> Machine {
 }
 
 // Returns what a function prints, and then why it stopped, if it didn't finish.
-fn Machine.transcript(edit self, entry: Int, max_steps: Size) -> List<Text> {
+fn Machine.transcript(
+  edit self,
+  entry: Int,
+  max_steps: Size,
+  fetch: fn(edit Machine, Int) -> Text?,
+) -> List<Text> {
   var lines = List<Text>()
-  @run(entry, max_steps, line => lines.push(line.utf8_lossy())) catch trap { lines.push(trap.name) }
+  @run(entry, max_steps, line => lines.push(line.utf8_lossy()), fetch) catch trap {
+    lines.push(trap.name)
+  }
+
   lines
 }
 
-// Runs instructions that are separated by commas.
-fn output(code: Str, max_steps: Size = 100) -> Text {
+fn fetch_nothing(edit _machine: Machine, _target: Int) -> Text? { none }
+
+// Loads a function whose instructions are separated by commas.
+fn machine_with(code: Str) -> Machine {
   file = assembler.assemble("""
     function f
     {code.replace(",", "\n")}
@@ -30,8 +40,23 @@ fn output(code: Str, max_steps: Size = 100) -> Text {
     variable v 1
     text t "hi"
     """)
-  var machine = whole(binary.decode_module(file))
-  machine.transcript(0, max_steps).join(" ")
+  whole(binary.decode_module(file))
+}
+
+fn output(code: Str, max_steps: Size = 100) -> Text {
+  var machine = machine_with(code)
+  machine.transcript(0, max_steps, fetch_nothing).join(" ")
+}
+
+// Returns the functions that the machine asks to have fetched.
+fn fetches(code: Str, max_steps: Size = 100) -> List<Int> {
+  var machine = machine_with(code), targets = List<Int>()
+  _ = machine.transcript(0, max_steps, (edit _, target) => {
+    targets.push(target)
+    none
+  })
+
+  targets
 }
 
 test "each instruction does what README.md says" {
@@ -72,15 +97,33 @@ test "a later reference is called and compared as a plain one, but isn't data" {
   }
 }
 
+test "a later reference fetches only when it's called, wherever it has been" {
+  expect fetches("call_later g") == [1] and fetches("ref_later g, dup, swap, call_ref") == [1]
+  expect fetches("ref v, push 0, ref_later g, store, ref v, push 0, load, call_ref") == [1]
+  expect fetches("ref_later g, dup, ref g, equal, drop, call_ref") == [1]
+  expect fetches("call g, ref g, call_ref") == [] and fetches("call_later g", 0) == []
+  for use in ["drop", "ref g, equal", "print", "push 0, load", "push 0, push 0, store"] {
+    expect fetches("ref_later g, {use}") == []
+  }
+}
+
 test "an import only has to be loaded when it's used" {
   file = assembler.assemble("function f\nref g\ndrop\npush 1\nprint\ncall g\nfunction g")
   linked = linker.link(binary.decode_module(file), [[0], [1]])
   var machine = Machine.new()
   machine.load(binary.decode_chunk(linked.files[0]))
-  expect machine.transcript(0, 100) == ["1", "not_loaded"]
+  expect machine.transcript(0, 100, fetch_nothing) == ["1", "not_loaded"]
   machine.load(binary.decode_chunk(linked.files[1]))
-  expect machine.transcript(0, 100) == ["1"]
+  expect machine.transcript(0, 100, fetch_nothing) == ["1"]
   expect machine.load(binary.decode_chunk(linked.files[1])) fails Trap.loaded_twice
+}
+
+fn Machine.fetch(edit self, files: [List<u8>], chunks: [Size], edit fetched: Set<Size>) {
+  for chunk in chunks {
+    if fetched.add(chunk) {
+      @load(binary.decode_chunk(files[chunk])) catch _ { panic("a chunk doesn't load") }
+    }
+  }
 }
 
 test "a visit to the chunks prints just what the whole module would" (
@@ -99,12 +142,15 @@ test "a visit to the chunks prints just what the whole module would" (
   var original = whole(program), split = Machine.new(), fetched = Set<Size>()
   for visit in visits {
     screen = Int(visit) % wanted.size
-    for chunk in layout.loads[screen].list() {
-      if fetched.add(chunk) { split.load(binary.decode_chunk(linked.files[chunk])) }
-    }
-
+    split.fetch(linked.files, layout.loads[screen].list(), edit fetched)
     for entry in wanted[screen].entries {
-      expect split.transcript(linked.new_id[entry], 2000) == original.transcript(entry, 2000)
+      printed = split.transcript(linked.new_id[entry], 2000, (edit running, target) => {
+        next = sketch.screen_of(linked.new_id.find(u32(target)) else panic("it's an item"))
+        running.fetch(linked.files, layout.loads[next].list(), edit fetched)
+        none
+      })
+
+      expect printed == original.transcript(entry, 2000, fetch_nothing)
     }
   }
 }

@@ -424,3 +424,108 @@ test "show gives a later link's target by its id among all the chunks" with scen
     expect run_command("show out/{saved_list().chunks[3].file}").stdout.contains(" ref_later #10\n")
   })
 }
+
+test "a later call fetches what its screen is missing, and no variable is reset" with scenarios {
+  with_routes(() => {
+    expect run_command(split_routes).exit_code == 0
+    expect run_command("run out trailer signup player") == CommandResult {
+      stdout: """
+        [trailer: fetched 267 bytes]
+        Coming soon: a comedy about leaving everything until it is needed
+        Decoding at 1080 lines, with the large tables that only a player needs
+        1
+        [signup: fetched 0 bytes]
+        Welcome
+        [pay: fetched 108 bytes]
+        Your first month is free, and you can cancel whenever you like
+        5
+        21
+        [player: fetched 19 bytes]
+        5
+        Decoding at 1080 lines, with the large tables that only a player needs
+        5
+        Decoding at 1080 lines, with the large tables that only a player needs
+        3
+        [player: fetched 0 bytes]
+        5
+        Decoding at 1080 lines, with the large tables that only a player needs
+
+        """,
+    }
+  })
+}
+
+const merge_routes = "split app screens -o out --min-chunk 19 --allowance 6"
+
+test "a later call fetches its screen even if a merge has brought in its target" with scenarios {
+  with_routes(() => {
+    expect run_command(merge_routes).exit_code == 0
+    expect run_command("run out signup") == CommandResult {
+      stdout: """
+        [signup: fetched 65 bytes]
+        Welcome
+        [pay: fetched 114 bytes]
+        Your first month is free, and you can cancel whenever you like
+        5
+        21
+        [player: fetched 103 bytes]
+        5
+        Decoding at 1080 lines, with the large tables that only a player needs
+        5
+        Decoding at 1080 lines, with the large tables that only a player needs
+        2
+
+        """,
+    }
+
+    expect run_command("run out signup --max-steps 6") == CommandResult {
+      ..refusal("out: signup stopped: it ran out of steps"),
+      stdout: """
+        [signup: fetched 65 bytes]
+        Welcome
+        [pay: fetched 114 bytes]
+        Your first month is free, and you can cancel whenever you like
+
+        """,
+    }
+  })
+}
+
+test "a later call fetches the first screen that lists its target, and calls only that"
+    with scenarios {
+  with_routes(() => {
+    write_file(
+      "two.asm",
+      "function a\ncall_later c\nfunction b\npush 1\nprint\nfunction c\npush 2\nprint",
+    )
+    write_file("screens", "home: a\nboth: b c\nsecond: c")
+    expect run_command("assemble two.asm -o app").exit_code == 0
+    expect run_command(split_routes).exit_code == 0
+    expect run_command("run out second home").stdout
+      == "[second: fetched 35 bytes]\n2\n[home: fetched 0 bytes]\n[both: fetched 18 bytes]\n2\n"
+  })
+}
+
+test "a later call fails on a missing or damaged chunk as opening its screen does" with scenarios {
+  is_missing = each(true, false)
+  with_routes(() => {
+    expect run_command(split_routes).exit_code == 0
+    file = "out/{saved_list().chunks[3].file}"
+    if is_missing { remove_file(file) } else { write_file(file, "changed") }
+    opened = run_command("run out pay")
+    expect opened.exit_code == if is_missing { 2 } else { 1 }
+    expect run_command("run out signup")
+      == CommandResult { ..opened, stdout: "[signup: fetched 65 bytes]\nWelcome\n" }
+  })
+}
+
+test "a later call stops if the loading list has lost its entry point" with scenarios {
+  with_routes(() => {
+    expect run_command(split_routes).exit_code == 0
+    write_file("out/loading.json", saved_list().encode().replace(`"entries":[8]`, `"entries":[]`))
+    expect run_command("run out signup") == CommandResult {
+      ..refusal("out: the loading list has no entry point #8"),
+      stdout: "[signup: fetched 65 bytes]\nWelcome\n",
+    }
+  })
+}

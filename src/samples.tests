@@ -52,7 +52,15 @@ pub fn Sketch.assembly(self) -> Text {
           text.add(use_of(link, @nodes[link].kind, is_even(id + link)))
         }
 
-        for link in node.later { text.add("ref_later n{link}\ndrop\n") }
+        for link in node.later {
+          text.add(
+            if is_even(id + link) {
+              "call_later n{link}\n"
+            } else {
+              "ref_later n{link}\ncall_ref\n"
+            }
+          )
+        }
       }
       :constant | :variable => {
         text.add(" {id}" + " 0".repeat(node.padding))
@@ -93,4 +101,9 @@ pub fn Sketch.reached_by(self, screen: Size) -> Set<Size> {
   }
 
   reached
+}
+
+// The screen that a later link to this entry point leads to.
+pub fn Sketch.screen_of(self, entry: Size) -> Size {
+  @screens.find_where(entries => entries.has(entry)) else panic("it's an entry point")
 }

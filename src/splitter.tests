@@ -7,10 +7,14 @@ import ./bytecode { Kind, Op, Width }
 import ./machine { Machine }
 
 // Returns what the entry points print, and why each stopped if it didn't finish.
-fn transcript(edit device: Machine, entries: [ItemId]) -> List<Text> {
+fn transcript(
+  edit device: Machine,
+  entries: [ItemId],
+  fetch: fn(edit Machine, Int) -> Text?,
+) -> List<Text> {
   var lines = List<Text>()
   for entry in entries {
-    device.run(entry, 500, line => lines.push(line.utf8_lossy())) catch trap {
+    device.run(entry, 500, line => lines.push(line.utf8_lossy()), fetch) catch trap {
       lines.push(trap.name)
     }
   }
@@ -18,15 +22,26 @@ fn transcript(edit device: Machine, entries: [ItemId]) -> List<Text> {
   lines
 }
 
+fn Output.fetch(self, edit device: Machine, edit fetched: Set<Size>, screen: Size) {
+  for chunk in @list.screens[screen].chunks {
+    if fetched.add(chunk) {
+      device.load(binary.decode_chunk(@linked.files[chunk])) catch _ {
+        panic("a chunk doesn't load")
+      }
+    }
+  }
+}
+
 // Opens screens in turn, from the loading list alone, and returns what they print.
 fn Output.visit(self, visits: [Size]) -> List<Text> {
   var device = Machine.new(), fetched = Set<Size>(), lines = List<Text>()
   for screen in visits {
-    for chunk in @list.screens[screen].chunks {
-      if fetched.add(chunk) { device.load(binary.decode_chunk(@linked.files[chunk])) }
-    }
-
-    lines.append(transcript(edit device, @list.screens[screen].entries))
+    @fetch(edit device, edit fetched, screen)
+    lines.append(transcript(edit device, @list.screens[screen].entries, (edit running, target) => {
+      next = @list.screens.find_where(listed => listed.entries.has(u32(target)))
+      @fetch(edit running, edit fetched, next else panic("it's an entry point"))
+      none
+    }))
   }
 
   lines
@@ -61,9 +76,7 @@ test "a screen can call a function that only an earlier screen reaches, and left
 // Returns instructions that no assembler was involved in. Numbers may be padded, their bytes may
 // look like links, and jumps go both ways over the links.
 fn random_code(edit rng: random.Rng, kind: Kind, width: Width, item_count: Int) -> List<u8> {
-  ops = Op.all.filter(
-    op => op.operand is not :foreign | :later and (kind is :function or op.is_cell)
-  )
+  ops = Op.all.filter(op => op.operand is not :foreign and (kind is :function or op.is_cell))
   var code = List<u8>(), starts = List<Size>(), jumps = List<Size>()
   for _ in 0..rng.below(12) {
     op: Op = if rng.chance(0.5) { ops[rng.below(3) % ops.size] } else { ops[rng.below(ops.size)] }
@@ -79,8 +92,9 @@ fn random_code(edit rng: random.Rng, kind: Kind, width: Width, item_count: Int) 
         jumps.push(code.size)
         code.put_le32(0)
       }
+      :later => code.extend(u32(rng.below(3)).le_bytes()[..width])
       :local => code.extend(u32(rng.below(item_count)).le_bytes()[..width])
-      :nothing | :foreign | :later => {}
+      :nothing | :foreign => {}
     }
 
     if kind is :function and op is :push and rng.chance(0.5) { code.push(u8(Int(Op.print))) }
@@ -94,7 +108,7 @@ fn random_code(edit rng: random.Rng, kind: Kind, width: Width, item_count: Int) 
   code
 }
 
-// The first three items are functions, and a text's bytes are instructions too.
+// The first three items are the entry points, and a text's bytes are instructions too.
 fn random_module(seed: Int, width: Width, item_count: Size) -> List<u8> {
   var rng = random.new(seed), file = List<u8>()
   binary.put_module_header(edit file, width, u32(item_count))
@@ -133,7 +147,7 @@ test "at every width, any module's chunks load, and do what it does" (seed: Int,
     whole.load(Chunk { width, first_id: 0, items: program.items })
     visits: List<Size> = [2, 0, 1]
     for screen in visits {
-      expected.append(transcript(edit whole, wanted[screen].entries))
+      expected.append(transcript(edit whole, wanted[screen].entries, (edit _, _) => none))
     }
 
     expect output.visit(visits) == expected
