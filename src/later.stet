@@ -1,4 +1,5 @@
 // What a split has to know about later links: which are refused, and where they lead.
+import bitset { BitSet }
 import ./bytecode { ItemId }
 import ./graph { Links }
 import ./grouping { Grouping }
@@ -33,4 +34,33 @@ pub fn screens_by_entry(entries: [List<ItemId>]) -> Map<ItemId, Size> {
   }
 
   found
+}
+
+// Returns the screens that each screen leads to. It goes by the groups and not the chunks, since a
+// merged chunk may hold links that one of its screens can't reach.
+pub fn find_leads(links: Links, screens: [Screen], grouped: Grouping) -> List<BitSet> {
+  screen_of = screens_by_entry(screens.map(screen => screen.entries))
+
+  // Collected by where they lead, a link's screens are added 64 at a time.
+  var sources = List.filled(screens.size, BitSet.new())
+  for item, group in grouped.of_item {
+    for link in links.of(u32(item)) {
+      if link.is_later and screen_of.get(link.target) is some(to) {
+        if grouped.groups[group].is_first_download() {
+          sources[to].add(0)
+        } else {
+          sources[to].add_all(grouped.groups[group].screens)
+        }
+      }
+    }
+  }
+
+  var leads = List.filled(screens.size, BitSet.new())
+  for to, set in sources {
+    for from in set.list() {
+      if from != to { leads[from].add(to) }
+    }
+  }
+
+  leads
 }

@@ -35,3 +35,31 @@ test "a split is refused for just the first stray link, by a plain search" (seed
 
   expect split(sketch, 50, 50).list.screens.size == sketch.screens.size
 }
+
+test "screens lead where a plain search says, whatever is merged" (
+  seed: Int,
+  min_bytes: u8,
+  allowance: u8,
+) {
+  sketch = samples.sketch(seed)
+  output = split(sketch, min_bytes, allowance)
+  first = sketch.reached_by(0)
+  var lines = List<Text>()
+  for from, listed in output.list.screens {
+    own = if from == 0 { copy first } else { sketch.reached_by(from).difference(first) }
+    targets = own.keys().flat_map(id => sketch.nodes[id].later)
+    expected =
+      Set.of(targets.map(id => sketch.screen_of(id))).keys().filter(to => to != from).sorted()
+    expect listed.leads_to == expected
+
+    for to in expected {
+      missing = output.list.screens[to].chunks.filter(chunk => not listed.chunks.has(chunk))
+      bytes = missing.sum(chunk => output.linked.files[chunk].size)
+      lines.push("s{from} leads to s{to}: {bytes} more bytes")
+    }
+  }
+
+  report = output.list.report()
+  expect report.count(" leads to ") == lines.size
+  expect lines.is_empty() or report.ends_with("\n\n{lines.join("\n")}\n")
+}

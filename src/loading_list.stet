@@ -1,4 +1,5 @@
 // The file that tells a loader what to fetch for each screen, and the report that's made from it.
+import bitset { BitSet }
 import codec
 import json { Json }
 import sha256
@@ -18,9 +19,10 @@ pub data ChunkFile { file: Text, bytes: Size }
 pub data ScreenLoad {
   name: Text,
   entries: List<ItemId>,
-  chunks: List<Size>,   // positions in the list's `chunks`, starting with the first download
-  download_bytes: Int,  // the size of those files
-  unused_bytes: Size,   // how much of that is there only because chunks were merged
+  chunks: List<Size>,         // positions in the list's `chunks`, starting with the first download
+  download_bytes: Int,        // the size of those files
+  unused_bytes: Size,         // how much of that is there only because chunks were merged
+  leads_to: List<Size> = [],  // positions in `screens`. Older lists don't have it
 }
 
 LoadingList is Json
@@ -44,6 +46,7 @@ pub fn make(screens: [Screen], layout: Plan, linked: Linked) -> LoadingList {
     screen.name == screens[at].name
       and screen.entries == screens[at].entries.map(entry => linked.new_id[entry])
       and screen.unused_bytes == layout.unused[at]
+      and screen.leads_to == layout.leads[at].list()
   }
 
   var list = LoadingList { chunks: [], screens: [] }
@@ -59,6 +62,7 @@ pub fn make(screens: [Screen], layout: Plan, linked: Linked) -> LoadingList {
       download_bytes: chunks.sum(chunk => linked.files[chunk].size),
       chunks,
       unused_bytes: layout.unused[at],
+      leads_to: layout.leads[at].list(),
     })
   }
 
@@ -102,5 +106,22 @@ pub fn LoadingList.report(self) -> Text {
     text.add("No screen needs chunk {spare}, which is {@chunks[spare].bytes} bytes.\n")
   }
 
-  text + "\n" + unicode.format_table(rows, [:left, :right, :right, :right, :right])
+  text.add("\n" + unicode.format_table(rows, [:left, :right, :right, :right, :right]))
+  leads = @report_leads()
+  if leads.is_empty() { text } else { text + "\n" + leads }
+}
+
+fn LoadingList.report_leads(self) -> Text {
+  var text = ""
+  for screen in @screens {
+    if screen.leads_to.is_empty() { continue }
+    loaded = BitSet.of(screen.chunks)
+    for to in screen.leads_to {
+      next = @screens[to]
+      bytes = next.chunks.sum(chunk => if loaded.has(chunk) { 0 } else { @chunks[chunk].bytes })
+      text.add("{screen.name} leads to {next.name}: {bytes} more bytes\n")
+    }
+  }
+
+  text
 }

@@ -529,3 +529,94 @@ test "a later call stops if the loading list has lost its entry point" with scen
     }
   })
 }
+
+test "the report and the loading list say where each screen leads" with scenarios {
+  with_routes(() => {
+    expect run_command(split_routes) == CommandResult {
+      stdout: """
+        The first download is 65 bytes, of 416 in 7 chunks.
+        No screen needs chunk 6, which is 22 bytes.
+
+        screen   chunks  bytes  after first  unused
+        signup        1     65            0       0
+        pay           3    173          108       0
+        player        4    205          140       0
+        trailer       3    267          202       0
+
+        signup leads to pay: 108 more bytes
+        signup leads to player: 140 more bytes
+        signup leads to trailer: 202 more bytes
+        pay leads to player: 122 more bytes
+        trailer leads to signup: 0 more bytes
+
+        """,
+    }
+
+    expect saved_list().screens.map(screen => screen.leads_to) == [[1, 2, 3], [2], [], [0]]
+    expect saved_files()[loading_list.file_name].contains(`"leads_to":[]`)
+  })
+}
+
+test "where screens lead comes before the items, with the sizes after merging" with scenarios {
+  with_routes(() => {
+    expect run_command("{merge_routes} --items") == CommandResult {
+      stdout: """
+        The first download is 65 bytes, of 403 in 6 chunks.
+        No screen needs chunk 5, which is 22 bytes.
+
+        screen   chunks  bytes  after first  unused
+        signup        1     65            0       0
+        pay           3    179          114       6
+        player        3    192          127       0
+        trailer       3    267          202       0
+
+        signup leads to pay: 114 more bytes
+        signup leads to player: 127 more bytes
+        signup leads to trailer: 202 more bytes
+        pay leads to player: 103 more bytes
+        trailer leads to signup: 0 more bytes
+
+        chunk 0
+          #0 function signup, 24 bytes
+          #1 function go, 7 bytes
+          #2 constant routes, 8 bytes
+          #3 variable views, 4 bytes
+          #4 text welcome, 9 bytes
+
+        chunk 1
+          #5 function decode, 18 bytes
+          #6 text notice, 72 bytes
+
+        chunk 2
+          #7 function badge, 5 bytes
+          #8 function play, 6 bytes
+
+        chunk 3
+          #9 function checkout, 13 bytes
+          #10 text terms, 64 bytes
+
+        chunk 4
+          #11 function preview, 19 bytes
+          #12 text blurb, 67 bytes
+
+        chunk 5
+          #13 function old_offer, 4 bytes
+          #14 function old_page, 5 bytes
+
+        """,
+    }
+  })
+}
+
+test "a folder from before there were later links still runs, and is replaced" with scenarios {
+  with_example(() => {
+    expect run_command(split_example).exit_code == 0
+    (files, visit) = (saved_files(), run_command("run out signup player"))
+    older = files[loading_list.file_name].replace(`,"leads_to":[]`, "")
+    expect visit.exit_code == 0 and not older.contains("leads_to")
+
+    write_file("out/loading.json", older)
+    expect run_command("run out signup player") == visit
+    expect run_command(split_example).exit_code == 0 and saved_files() == files
+  })
+}

@@ -19,6 +19,7 @@ pub data Plan {
   chunk_of: List<u32>,  // for each item
   loads: List<BitSet>,  // the chunks, for each screen
   unused: List<Size>,   // the bytes that merging added, for each screen
+  leads: List<BitSet>,  // the screens that its later links lead to, for each screen
 }
 
 // `min_chunk_bytes` is the size of a file, with its header.
@@ -76,7 +77,15 @@ pub fn make(program: Module, screens: [Screen], min_chunk_bytes: Size, allowance
   if later.find_stray(program.links, screens, grouped) is some(stray) { fail stray }
 
   chunk_of = grouped.of_item.map(group => chunk_of_group[group])
-  plan = Plan { chunks: place(chunk_of, survivors.size), chunk_of, loads, unused: copy book.unused }
+  leads = later.find_leads(program.links, screens, grouped)
+  plan = Plan {
+    chunks: place(chunk_of, survivors.size),
+    chunk_of,
+    loads,
+    unused: copy book.unused,
+    leads,
+  }
+
   proof holders_have_bytes(program, grouped, host, book.groups)
   prove every screen, bytes in plan.unused {
     bytes == plan.unreached_bytes(program, screens, screen)
