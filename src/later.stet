@@ -3,29 +3,97 @@ import bitset { BitSet }
 import ./bytecode { ItemId }
 import ./graph { Links }
 import ./grouping { Grouping }
-import ./screens { Screen }
+import ./screens { Screen, needs }
 
 // A later link that some screen can reach, and whose target isn't an entry point.
 pub data Stray { item: ItemId, target: ItemId }
 
+spec fn lists(screens: [Screen], screen: Int, item: Int) -> Bool {
+  0 <= screen < screens.size and any entry in screens[screen].entries { entry == item }
+}
+
+pub spec fn is_stray(links: Links, screens: [Screen], item: Int, target: Int) -> Bool {
+  links.names_later(item, target)
+    and (any screen in 0..screens.size { needs(links, screens, screen, item) })
+    and every screen in 0..screens.size { not lists(screens, screen, target) }
+}
+
+// Whether each item's group has just the screens that need it.
+pub spec fn is_exact(links: Links, screens: [Screen], grouped: Grouping) -> Bool {
+  every screen: Int, item: Int {
+    grouped.lists(screen, item) == needs(links, screens, screen, item)
+  }
+}
+
 // Returns the first in the module.
 pub fn find_stray(links: Links, screens: [Screen], grouped: Grouping) -> Stray? {
-  entries = Set.of(screens.flat_map(screen => screen.entries))
-  for item, group in grouped.of_item {
-    for link in links.of(u32(item)) {
-      if link.is_later
-          and not entries.has(link.target)
-          and not grouped.groups[group].screens.is_empty() {
-        return Stray { item: u32(item), target: link.target }
-      }
+  proved require is_exact(links, screens, grouped)
+  claim match result {
+    some(stray) => is_stray(links, screens, stray.item, stray.target)
+    none => every item: Int, target: Int { not is_stray(links, screens, item, target) }
+  }
+
+  screen_of = screens_by_entry(screens.map(screen => screen.entries))
+  for link in later_links(links) {
+    group = grouped.groups[grouped.of_item[link.item]]
+    if not screen_of.has(link.target) and group.screens.first_from(0) is not none {
+      return Stray { item: link.item, target: link.target }
     }
   }
 
   none
 }
 
+data LaterLink { item: ItemId, target: ItemId }
+
+// Lists the later links, in the module's order.
+fn later_links(links: Links) -> List<LaterLink> {
+  claim every link in result { links.names_later(link.item, link.target) }
+  claim every from: Int, to: Int {
+    if links.names_later(from, to) {
+      any link in result { link.item == from and link.target == to }
+    }
+  }
+
+  var found = List<LaterLink>()
+  for item in 0..links.starts.size - 1 {
+    invariant every from in 0..item {
+      every to: Int {
+        if links.names_later(from, to) {
+          any link in found { link.item == from and link.target == to }
+        }
+      }
+    }
+
+    for at in links.starts[item]..links.starts[item + 1] {
+      invariant every done in links.starts[item]..at {
+        done < links.all.size
+          and if links.all[done].is_later {
+            any link in found { link.item == item and link.target == links.all[done].target }
+          }
+      }
+
+      if links.all[at].is_later {
+        found.push(LaterLink { item: u32(item), target: links.all[at].target })
+      }
+    }
+  }
+
+  found
+}
+
 // Takes each screen's entry points, and returns the first screen that lists each of them.
 pub fn screens_by_entry(entries: [List<ItemId>]) -> Map<ItemId, Size> {
+  claim every listed in entries {
+    every entry in listed { result.has(entry) }
+  }
+
+  claim every entry, screen in result {
+    screen < entries.size
+      and entries[screen].has(entry)
+      and every earlier in 0..screen { not entries[earlier].has(entry) }
+  }
+
   var found = Map<ItemId, Size>()
   for screen, listed in entries {
     for entry in listed {

@@ -24,6 +24,8 @@ pub data Plan {
 
 // `min_chunk_bytes` is the size of a file, with its header.
 pub fn make(program: Module, screens: [Screen], min_chunk_bytes: Size, allowance: Size) -> Plan {
+  claim fails == any item: Int, target: Int { later.is_stray(program.links, screens, item, target) }
+
   // Each screen loads the chunk of every item that it or the first screen can reach.
   claim if succeeds {
     every screen in 0..screens.size {

@@ -2,6 +2,7 @@
 // SPEC.md, stated of the loading list and the files' bytes.
 import ./binary { Module }
 import ./bytecode { ItemId }
+import ./later
 import ./linker { Linked }
 import ./loading_list { LoadingList }
 import ./plan
@@ -23,6 +24,9 @@ spec fn Output.has(self, chunk: Int, item: Int) -> Bool {
 
 pub fn split(program: Module, screens: [Screen], min_chunk_bytes: Size, allowance: Size) -> Output {
   spec files = result.linked.files
+
+  // It's refused just when a screen can reach a later link to something that isn't an entry point.
+  claim fails == any item: Int, target: Int { later.is_stray(program.links, screens, item, target) }
 
   // Every item, and so every variable, is in just one file, where it names what it named before.
   claim if succeeds { linker.is_division(result.chunks, program.items.size) }
