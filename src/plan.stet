@@ -63,6 +63,14 @@ pub fn make(program: Module, screens: [Screen], min_chunk_bytes: Size, allowance
     }
   }
 
+  claim if succeeds {
+    result.leads.size == screens.size and every from, set in result.leads {
+      every to: Int {
+        set.has(to) == later.leads_to(program.links, screens, from, to)
+      }
+    }
+  }
+
   grouped = grouping.group_items(program, screens)
   limits = Limits { min_bytes: min_chunk_bytes - binary.chunk_header_size, allowance }
   book = merging.merge_small(grouped.groups, screens.size, limits)

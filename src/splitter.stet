@@ -94,6 +94,35 @@ pub fn split(program: Module, screens: [Screen], min_chunk_bytes: Size, allowanc
     }
   }
 
+  // Each later link that a screen can reach has a screen, whose list has all that the call can
+  // need.
+  claim if succeeds {
+    every from: Int, item: Int, target: Int {
+      if needs(program.links, screens, from, item) and program.links.names_later(item, target) {
+        any to in 0..screens.size { later.is_entry(screens, to, target) }
+      }
+    }
+  }
+
+  claim if succeeds {
+    every to: Int, target: Int {
+      every piece in 0..program.items.size {
+        if later.is_entry(screens, to, target) and program.links.leads_to(target, piece) {
+          result.loads(to, piece)
+        }
+      }
+    }
+  }
+
+  // `leads_to` has just the screens that each leads to, ascending.
+  claim if succeeds {
+    every from, listed in result.list.screens {
+      (every to: Int {
+        later.leads_to(program.links, screens, from, to) == any n in listed.leads_to { n == to }
+      }) and every at in 1..listed.leads_to.size { listed.leads_to[at - 1] < listed.leads_to[at] }
+    }
+  }
+
   layout = plan.make(program, screens, min_chunk_bytes, allowance)
   linked = linker.link(program, layout.chunks)
   list = loading_list.make(screens, layout, linked)
