@@ -17,6 +17,7 @@ type Site {
   fetched_chunks: Set<Size> = Set(),
   fetched_screens: Set<Size> = Set(),  // so that each later call needn't go through a whole list
 }
+  claim every method { @fetched_chunks.has_all(old @fetched_chunks) }
 
 pub data CannotOpen { message: Text }
 
@@ -68,16 +69,18 @@ fn Site.fetch_later(edit self, edit device: Machine, target: ItemId) -> Text? {
 fn Site.fetch_screen(edit self, edit device: Machine, screen: Size) -> Int {
   if @fetched_screens.has(screen) { return 0 }
   var bytes = 0
-  for number in @list.screens[screen].chunks {
-    if @fetched_chunks.add(number) { bytes += @fetch_chunk(edit device, number) }
-  }
-
+  for number in copy @list.screens[screen].chunks { bytes += @fetch_chunk(edit device, number) }
   @fetched_screens.add(screen)
   bytes
 }
 
-// Returns the chunk's size.
-fn Site.fetch_chunk(self, edit device: Machine, number: Size) -> Size {
+// Returns the chunk's size, or 0 if it had been fetched already.
+fn Site.fetch_chunk(edit self, edit device: Machine, number: Size) -> Size {
+  // No chunk is fetched twice, so no variable is reset.
+  claim if (old @fetched_chunks).has(number) { io.read never called and Machine.load never called }
+  claim @fetched_chunks.has(number)
+
+  if not @fetched_chunks.add(number) { return 0 }
   listed = @list.chunks.get(number)
     else fail CannotOpen { message: "the loading list has no chunk {number}" }
   file = io.read("{@folder}/{listed.file}")
