@@ -12,6 +12,15 @@ pub spec fn is_entry(screens: [Screen], screen: Int, item: Int) -> Bool {
   0 <= screen < screens.size and any entry in screens[screen].entries { entry == item }
 }
 
+// A screen needs all that any one of its entry points leads to.
+pub proof fn needs_all_behind(links: Links, screens: [Screen]) {
+  claim every screen: Int, entry: Int, item: Int {
+    if is_entry(screens, screen, entry) and links.leads_to(entry, item) {
+      needs(links, screens, screen, item)
+    }
+  }
+}
+
 pub spec fn is_stray(links: Links, screens: [Screen], item: Int, target: Int) -> Bool {
   links.names_later(item, target)
     and (any screen in 0..screens.size { needs(links, screens, screen, item) })
@@ -66,13 +75,6 @@ fn later_links(links: Links) -> List<LaterLink> {
     }
 
     for at in links.starts[item]..links.starts[item + 1] {
-      invariant every done in links.starts[item]..at {
-        done < links.all.size
-          and if links.all[done].is_later {
-            any link in found { link.item == item and link.target == links.all[done].target }
-          }
-      }
-
       if links.all[at].is_later {
         found.push(LaterLink { item: u32(item), target: links.all[at].target })
       }

@@ -129,6 +129,7 @@ pub fn split(program: Module, screens: [Screen], min_chunk_bytes: Size, allowanc
   spec planned = layout
   output = Output { list, chunks: take layout.chunks, linked }
   proof same_chunks(planned, output)
+  proof later.needs_all_behind(program.links, screens)
   prove every screen in 0..screens.size {
     planned.unreached_bytes(program, screens, screen) == total(program.sizes(), item => {
       output.loads(screen, item) and not needs(program.links, screens, screen, item)
