@@ -1,7 +1,7 @@
 # Notes
 
 ## Open questions about the spec
-None.
+- Should `--max-requests` be able to go over the allowance? Its ticket says to merge chunks "however large they are", and doesn't mention the allowance. That's taken to lift only `--min-chunk`, since SPEC.md sets the allowance and N is only a target. So rule 3 holds, and reaching N may take a larger `--allowance`.
 
 ## Rules that must always hold
 1. A screen never finds a piece missing: its loading list covers everything that it can reach.
@@ -14,10 +14,15 @@ None.
 8. A later call never finds a piece missing, whatever was merged and whichever screens were opened before.
 9. Code that's only behind a later link is never in the first download.
 10. No chunk is fetched twice in a run, so no variable is ever reset.
+11. `--max-requests` never gives a screen more requests than it had without it.
+12. If no screen is over `--max-requests`, the option changes no file.
+13. Without `--max-requests`, every merge has a small chunk in it, and the report has no line about requests.
 
 ## Other rules
 - The first screen listed is the first download, and nothing is merged into it.
-- The allowance covers all merges together.
+- The allowance covers all merges together, including those for `--max-requests`.
+- `--max-requests` passes over a pair that would put any screen over the allowance, and takes the best that fits. When none fits, the screen stays over N, and the next one has its turn.
+- A number on the command line that doesn't fit in 64 bits, with a sign, is a wrong command line.
 - Nothing is copied, and unreached items go in the spare chunk.
 - The loading list isn't counted in any size, since a page can name its first chunk directly.
 - A reference counts as reaching its item, even if it's never used, and so does code that a jump always skips. A later link never does.
