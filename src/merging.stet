@@ -69,18 +69,9 @@ fn best_partner(book: Ledger, peers: Rows, id: u32) -> u32? {
   var best: u32? = none, best_price = F64.infinity(), tried = 0
   peers.visit_outward(id, peer => {
     other = book.groups[peer]
-
-    // Comparing whole sets takes a step for every 64 screens, however few the group has.
-    requests_saved = if screens.size < group.screens.key().size {
-      screens.count(screen => other.screens.has(screen))
-    } else {
-      group.screens.count_shared(other.screens)
-    }
-
-    if requests_saved > 0 {
-      unused = F64(screens.size - requests_saved) * F64(other.bytes)
-        + F64(other.screens.count() - requests_saved) * F64(group.bytes)
-      price = unused / F64(requests_saved)
+    shared = count_shared(group, screens, other)
+    if shared > 0 {
+      price = price_of((screens.size, group.bytes), (other.screens.count(), other.bytes), shared)
       if price < best_price and book.can_merge(id, peer) { (best, best_price) = (peer, price) }
     }
 
@@ -89,4 +80,22 @@ fn best_partner(book: Ledger, peers: Rows, id: u32) -> u32? {
   })
 
   best
+}
+
+// Returns how many screens have both groups. `screens` lists the first group's.
+pub fn count_shared(group: Group, screens: [Size], other: Group) -> Size {
+  // Comparing whole sets takes a step for every 64 screens, however few the group has.
+  if screens.size < group.screens.key().size {
+    screens.count(screen => other.screens.has(screen))
+  } else {
+    group.screens.count_shared(other.screens)
+  }
+}
+
+// Returns the unused bytes that a merge adds for each request that it saves, over all the screens.
+// Each group is given as its number of screens and its bytes, and `shared` screens have both.
+pub fn price_of(a: (Size, Size), b: (Size, Size), shared: Size) -> F64 {
+  ((a_screens, a_bytes), (b_screens, b_bytes)) = (a, b)
+  unused = F64(a_screens - shared) * F64(b_bytes) + F64(b_screens - shared) * F64(a_bytes)
+  unused / F64(shared)
 }

@@ -7,6 +7,11 @@ fn hosts(groups: [Group], allowance: Size) -> List<u32> {
   merge_small(groups, 5, Limits { min_bytes: 100, allowance }).hosts()
 }
 
+test "a merge's price is what the screens with one group gain, over how many have both" {
+  expect price_of((3, 10), (5, 7), 2) == (1.0 * 7.0 + 3.0 * 10.0) / 2.0
+  expect price_of((2, 10), (2, 7), 2) == 0.0
+}
+
 test "a small group joins the partner that wastes the least" {
   groups = [group([1, 2], 10), group([1, 2, 3, 4], 100), group([1, 2, 3], 100), group([1], 100)]
   expect hosts(groups, 1000) == [2, 1, 2, 3]
