@@ -23,6 +23,11 @@ pub spec fn sizes_of(groups: [Group]) -> [Int] { groups.map(group => Int(group.b
 
 pub fn Group.is_first_download(self) -> Bool { @screens.has(0) }
 
+// Whether the screen has to fetch this after the first download.
+pub fn Group.is_request_of(self, screen: Int) -> Bool {
+  @screens.has(screen) and not @is_first_download()
+}
+
 // Screens are traced together, one in each bit of a word.
 const batch_size = 64
 

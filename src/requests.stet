@@ -1,0 +1,77 @@
+// Merges groups of any size, to bring each screen down to a number of requests. The allowance still
+// holds, so a screen stays over that number if no two of its groups fit together.
+import ./ledger { Ledger }
+import ./merging
+
+pub type Target = Int where it >= 1, "must be at least 1"
+
+// One of the groups that a screen requests.
+data Candidate { id: u32, screen_count: Size, bytes: Size }
+
+pub fn reduce(edit book: Ledger, target: Target) {
+  for screen in 0..book.unused.size { reduce_screen(edit book, screen, target) }
+}
+
+// Merges the cheapest pair that fits, again and again.
+//
+// Pricing every pair for every merge would take cubic time. So each candidate has a floor instead,
+// and no pair that fits is cheaper than both of its floors. A merge keeps that true, since it makes
+// no other pair fit or change its price, and the merged group starts again from 0. So if the
+// candidate with the lowest floor has a partner at that price, no pair is cheaper.
+fn reduce_screen(edit book: Ledger, screen: Size, target: Target) {
+  var candidates = List<Candidate>()
+  for id, group in book.groups {
+    if group.is_request_of(screen) { candidates.push(Candidate.of(book, u32(id))) }
+  }
+
+  var requests = candidates.size
+  candidates.sort_by_int(candidate => candidate.bytes)
+  var floors = Heap.of(candidates.map(candidate => (0.0, candidate)), is_before)
+  while requests > target and floors.pop(is_before) is some((floor, candidate)) {
+    if book.groups[candidate.id].screens.is_empty() { continue }  // It was merged into another.
+    (price, partner) = best_partner(book, candidates, candidate) else {
+      // Merges only use up the allowance and make groups larger, so it will never have one.
+      candidates.retain(other => other.id != candidate.id)
+      continue
+    }
+
+    if price > floor {
+      floors.push((price, candidate), is_before)
+      continue
+    }
+
+    book.merge(partner, candidate.id)
+    requests -= 1
+    merged = Candidate.of(book, candidate.id)
+    candidates.retain(other => other.id != partner and other.id != merged.id)
+    candidates.insert(candidates.partition_point(other => other.bytes < merged.bytes), merged)
+    floors.push((0.0, merged), is_before)
+  }
+}
+
+fn Candidate.of(book: Ledger, id: u32) -> Candidate {
+  Candidate { id, screen_count: book.groups[id].screens.count(), bytes: book.groups[id].bytes }
+}
+
+fn is_before(a: (F64, Candidate), b: (F64, Candidate)) -> Bool {
+  (a.0, a.1.bytes, a.1.id) < (b.0, b.1.bytes, b.1.id)
+}
+
+// Returns the lowest price of a merge that fits, and the partner for it. The candidates come
+// smallest first, so the cheap ones tend to be early, and the allowance seldom has to be checked.
+fn best_partner(book: Ledger, candidates: [Candidate], one: Candidate) -> (F64, u32)? {
+  group = book.groups[one.id]
+  screens = group.screens.list()
+  var best: u32? = none, best_price = F64.infinity()
+  for other in candidates {
+    if other.id == one.id { continue }
+    shared = merging.count_shared(group, screens, book.groups[other.id])
+    price =
+      merging.price_of((one.screen_count, one.bytes), (other.screen_count, other.bytes), shared)
+    if price < best_price and book.can_merge(other.id, one.id) {
+      (best, best_price) = (other.id, price)
+    }
+  }
+
+  (best_price, try best)
+}
