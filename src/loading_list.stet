@@ -85,7 +85,7 @@ pub fn is_output_name(name: Str) -> Bool {
 
 pub fn LoadingList.encode(self) -> Text { json.encode(self) + "\n" }
 
-pub fn LoadingList.report(self) -> Text {
+pub fn LoadingList.report(self, with_requests: Bool = false) -> Text {
   first_bytes = @chunks[0].bytes
   var rows: List<List<Text>> = [["screen", "chunks", "bytes", "after first", "unused"]]
   for screen in @screens {
@@ -106,9 +106,16 @@ pub fn LoadingList.report(self) -> Text {
     text.add("No screen needs chunk {spare}, which is {@chunks[spare].bytes} bytes.\n")
   }
 
+  if with_requests { text.add(@report_requests()) }
   text.add("\n" + unicode.format_table(rows, [:left, :right, :right, :right, :right]))
   leads = @report_leads()
   if leads.is_empty() { text } else { text + "\n" + leads }
+}
+
+fn LoadingList.report_requests(self) -> Text {
+  // On a tie, this is the first.
+  most = @screens.max_by(screen => screen.chunks.size) else panic("a split has a screen")
+  "Most requests after the first download: {most.chunks.size - 1}, for {most.name}.\n"
 }
 
 fn LoadingList.report_leads(self) -> Text {

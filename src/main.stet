@@ -9,6 +9,7 @@ import ./folder
 import ./later
 import ./listing
 import ./loader { Loader }
+import ./requests
 import ./screens
 import ./splitter
 
@@ -28,10 +29,11 @@ data Assemble {
 }
 
 data Split {
-  out: cli.File,           // the folder to write, or to replace if an earlier split wrote it
+  out: cli.File,  // the folder to write, or to replace if an earlier split wrote it
   min_chunk: Size = 4096,  // try to merge chunks that are smaller than this
   allowance: Size = 4096,  // the unused bytes that merging may add to each screen
-  items: Bool,             // also list the items in each chunk
+  max_requests: requests.Target?,  // try for at most N chunks a screen, after the first download
+  items: Bool,  // also list the items in each chunk
 }
 
 data Run {
@@ -42,7 +44,10 @@ Options is cli.Cli { command as "COMMAND" }
 Assemble is cli.Cli { out as "-o --out MODULE" }
 
 Split is cli.Cli {
-  out as "-o --out FOLDER", min_chunk as "--min-chunk BYTES", allowance as "--allowance BYTES"
+  out as "-o --out FOLDER",
+  min_chunk as "--min-chunk BYTES",
+  allowance as "--allowance BYTES",
+  max_requests as "--max-requests N"
 }
 
 // An input is wrong. A file that can't be read or written is an `io.Error` instead.
@@ -63,10 +68,11 @@ fn assemble(source: cli.File, options: Assemble) {
 }
 
 fn split(module_file: cli.File, screens_file: cli.File, options: Split) {
-  // What's saved is the splitter's output, for the allowance that was asked for.
+  // What's saved is the splitter's output, for the allowance and the requests that were asked for.
   claim before folder.save(_, list, files) {
-    last splitter.split(_, _, _, allowance) returned made
+    last splitter.split(_, _, _, allowance, max_requests) returned made
       and allowance == options.allowance
+      and max_requests == options.max_requests
       and list == made.list
       and files == made.linked.files
   }
@@ -80,7 +86,7 @@ fn split(module_file: cli.File, screens_file: cli.File, options: Split) {
   wanted = screens.parse(screens_text, program) catch e { fail refused(screens_file, e) }
 
   output = splitter.split(
-    program, wanted, options.min_chunk, options.allowance,
+    program, wanted, options.min_chunk, options.allowance, options.max_requests,
   ) catch later.Stray(e) {
     (item, target) = (program.names[e.item], program.names[e.target])
     fail refused(module_file, "{item} has a later link to {target}, which isn't an entry point")
@@ -95,7 +101,7 @@ fn split(module_file: cli.File, screens_file: cli.File, options: Split) {
     fail refused(options.out, "won't replace a folder that holds {e.name}")
   }
 
-  io.write_stdout(output.list.report())
+  io.write_stdout(output.list.report(with_requests: options.max_requests is not none))
   if options.items {
     io.write_stdout(listing.item_names(program, output.chunks, output.linked.new_id))
   }

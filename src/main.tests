@@ -620,3 +620,178 @@ test "a folder from before there were later links still runs, and is replaced" w
     expect run_command(split_example).exit_code == 0 and saved_files() == files
   })
 }
+
+const catalog_source: [u8] = embed "../example/catalog.asm"
+const catalog_screens: [u8] = embed "../example/catalog.txt"
+
+// As `with_example`, for the example whose screens take several requests.
+fn with_catalog(scene: fn()) {
+  files = [("app.asm", catalog_source), ("screens", catalog_screens)]
+  scenarios.run(main, autostart: false, files: files, () => {
+    expect run_command("assemble app.asm -o app") == CommandResult {}
+    scene()
+  })
+}
+
+const split_catalog = "split app screens -o out --min-chunk 0"
+
+test "a target that no screen is over adds a line to the report, and changes no file"
+    with scenarios {
+  with_catalog(() => {
+    expect run_command(split_catalog).exit_code == 0
+    before = saved_files()
+    expect run_command("{split_catalog} --max-requests 4") == CommandResult {
+      stdout: """
+        The first download is 29 bytes, of 474 in 10 chunks.
+        No screen needs chunk 9, which is 18 bytes.
+        Most requests after the first download: 4, for browse.
+
+        screen   chunks  bytes  after first  unused
+        signup        1     29            0       0
+        browse        5    277          248       0
+        search        4    189          160       0
+        player        5    265          236       0
+        account       3     85           56       0
+
+        signup leads to browse: 248 more bytes
+        browse leads to player: 102 more bytes
+
+        """,
+    }
+
+    expect saved_files() == before
+  })
+}
+
+test "each screen in turn is brought down to the target" with scenarios {
+  with_catalog(() => {
+    expect run_command("{split_catalog} --max-requests 3") == CommandResult {
+      stdout: """
+        The first download is 29 bytes, of 448 in 8 chunks.
+        No screen needs chunk 7, which is 18 bytes.
+        Most requests after the first download: 3, for player.
+
+        screen   chunks  bytes  after first  unused
+        signup        1     29            0       0
+        browse        3    251          222       0
+        search        3    212          183      36
+        player        4    276          247      24
+        account       3     85           56       0
+
+        signup leads to browse: 222 more bytes
+        browse leads to player: 102 more bytes
+
+        """,
+    }
+
+    expect run_command("{split_catalog} --max-requests 1") == CommandResult {
+      stdout: """
+        The first download is 29 bytes, of 383 in 3 chunks.
+        No screen needs chunk 2, which is 18 bytes.
+        Most requests after the first download: 1, for browse.
+
+        screen   chunks  bytes  after first  unused
+        signup        1     29            0       0
+        browse        2    365          336     127
+        search        2    365          336     202
+        player        2    365          336     139
+        account       2    365          336     293
+
+        signup leads to browse: 336 more bytes
+        browse leads to player: 0 more bytes
+
+        """,
+    }
+  })
+}
+
+test "small chunks are merged before the target is met, and the result runs" with scenarios {
+  with_catalog(() => {
+    expect run_command("split app screens -o out --min-chunk 18 --max-requests 2")
+      == CommandResult {
+        stdout: """
+          The first download is 29 bytes, of 422 in 6 chunks.
+          No screen needs chunk 5, which is 18 bytes.
+          Most requests after the first download: 2, for browse.
+
+          screen   chunks  bytes  after first  unused
+          signup        1     29            0       0
+          browse        3    251          222       0
+          search        3    212          183      36
+          player        3    289          260      50
+          account       2    144          115      72
+
+          signup leads to browse: 222 more bytes
+          browse leads to player: 115 more bytes
+
+          """,
+      }
+
+    expect run_command("run out signup player account search") == CommandResult {
+      stdout: """
+        [signup: fetched 29 bytes]
+        Welcome
+        [browse: fetched 222 bytes]
+        Popular this week, and new since your last visit
+        The Long Download
+        A poster of a patient viewer, waiting for a page that never comes
+        Four stars, from 2000 viewers
+        [player: fetched 115 bytes]
+        Now playing at 1080 lines, with the large tables
+        A poster of a patient viewer, waiting for a page that never comes
+        Four stars, from 2000 viewers
+        [account: fetched 0 bytes]
+        Films watched
+        1
+        [search: fetched 38 bytes]
+        Search results
+        The Long Download
+        A poster of a patient viewer, waiting for a page that never comes
+
+        """,
+    }
+  })
+}
+
+test "the most requests are reported even when there are none" with scenarios {
+  with_catalog(() => {
+    write_file("screens", "account: account\nhistory: account\n")
+    expect run_command("{split_catalog} --max-requests 1") == CommandResult {
+      stdout: """
+        The first download is 43 bytes, of 370 in 2 chunks.
+        No screen needs chunk 1, which is 327 bytes.
+        Most requests after the first download: 0, for account.
+
+        screen   chunks  bytes  after first  unused
+        account       1     43            0       0
+        history       1     43            0       0
+
+        """,
+    }
+  })
+}
+
+test "the target gives way to the allowance, and missing it isn't an error" with scenarios {
+  with_catalog(() => {
+    expect run_command(split_catalog).exit_code == 0
+    before = saved_files()
+    missed = run_command("{split_catalog} --allowance 0 --max-requests 1")
+    expect missed.exit_code == 0 and missed.stderr == "" and saved_files() == before
+    expect missed.stdout.contains("\nMost requests after the first download: 4, for browse.\n\n")
+  })
+}
+
+test "a target that isn't a whole number from 1 up is a wrong command line" with scenarios {
+  target = each("0", "-1", "1.5", "few", "")
+  with_catalog(() => {
+    wrong = run_command("split app screens -o out --max-requests {target}")
+    expect wrong.exit_code == 2 and wrong.stdout == "" and wrong.stderr.contains("max-requests")
+    expect saved_files().is_empty()
+  })
+}
+
+test "the help has the option for requests" with scenarios {
+  with_catalog(() => {
+    expect run_command("split --help").stdout.contains("--max-requests N")
+  })
+}

@@ -10,6 +10,7 @@ import ./later
 import ./ledger { Ledger }
 import ./linker
 import ./merging { Limits }
+import ./requests
 import ./screens { Screen, needs }
 import ./totals { total }
 
@@ -23,7 +24,13 @@ pub data Plan {
 }
 
 // `min_chunk_bytes` is the size of a file, with its header.
-pub fn make(program: Module, screens: [Screen], min_chunk_bytes: Size, allowance: Size) -> Plan {
+pub fn make(
+  program: Module,
+  screens: [Screen],
+  min_chunk_bytes: Size,
+  allowance: Size,
+  max_requests: requests.Target? = none,
+) -> Plan {
   claim fails == any item: Int, target: Int { later.is_stray(program.links, screens, item, target) }
 
   // Each screen loads the chunk of every item that it or the first screen can reach.
@@ -73,7 +80,8 @@ pub fn make(program: Module, screens: [Screen], min_chunk_bytes: Size, allowance
 
   grouped = grouping.group_items(program, screens)
   limits = Limits { min_bytes: min_chunk_bytes - binary.chunk_header_size, allowance }
-  book = merging.merge_small(grouped.groups, screens.size, limits)
+  var book = merging.merge_small(grouped.groups, screens.size, limits)
+  if max_requests is some(target) { requests.reduce(edit book, target) }
   host = book.hosts()
 
   survivors = chunk_order(book.groups)

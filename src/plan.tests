@@ -39,10 +39,12 @@ test "the minimum size counts the chunk's header" {
 }
 
 test "plans follow the rules, by a plain search" (seed: Int, min_bytes: u8, allowance: u8) {
+  max_requests: requests.Target? = each(none, 1, 3)
   sketch = samples.sketch(seed)
   file = assembler.assemble(sketch.assembly())
   program = binary.decode_module(file)
-  plan = make(program, screens.parse(sketch.screens_file(), program), min_bytes, allowance)
+  plan =
+    make(program, screens.parse(sketch.screens_file(), program), min_bytes, allowance, max_requests)
 
   expect plan.chunks.flat_map(chunk => chunk).sorted()
     == List.filled_by(sketch.nodes.size, id => u32(id))

@@ -6,6 +6,7 @@ import ./later
 import ./linker { Linked }
 import ./loading_list { LoadingList }
 import ./plan
+import ./requests
 import ./screens { Screen, needs }
 import ./totals { total }
 
@@ -22,7 +23,13 @@ spec fn Output.has(self, chunk: Int, item: Int) -> Bool {
   0 <= chunk < @chunks.size and any member in @chunks[chunk] { member == item }
 }
 
-pub fn split(program: Module, screens: [Screen], min_chunk_bytes: Size, allowance: Size) -> Output {
+pub fn split(
+  program: Module,
+  screens: [Screen],
+  min_chunk_bytes: Size,
+  allowance: Size,
+  max_requests: requests.Target? = none,
+) -> Output {
   spec files = result.linked.files
 
   // It's refused just when a screen can reach a later link to something that isn't an entry point.
@@ -123,7 +130,7 @@ pub fn split(program: Module, screens: [Screen], min_chunk_bytes: Size, allowanc
     }
   }
 
-  layout = plan.make(program, screens, min_chunk_bytes, allowance)
+  layout = plan.make(program, screens, min_chunk_bytes, allowance, max_requests)
   linked = linker.link(program, layout.chunks)
   list = loading_list.make(screens, layout, linked)
   spec planned = layout

@@ -5,6 +5,7 @@ import ./assembler
 import ./binary { Chunk }
 import ./bytecode { Kind, Op, Width }
 import ./machine { Machine }
+import ./samples
 
 // Returns what the entry points print, and why each stopped if it didn't finish.
 fn transcript(
@@ -151,5 +152,36 @@ test "at every width, any module's chunks load, and do what it does" (seed: Int,
     }
 
     expect output.visit(visits) == expected
+  }
+}
+
+test "a target adds no request, and changes nothing that's printed, or any file if it's already met" (
+  seed: Int,
+  min_bytes: u8,
+  allowance: u8,
+) {
+  sketch = samples.sketch(seed)
+  file = assembler.assemble(sketch.assembly())
+  program = binary.decode_module(file)
+  wanted = screens.parse(sketch.screens_file(), program)
+
+  // A larger minimum would leave little for the target to merge.
+  min_chunk = min_bytes / 8
+  plain = split(program, wanted, min_chunk, allowance)
+  most = plain.list.screens.map(screen => screen.chunks.size - 1).max() else panic("there's one")
+  met = split(program, wanted, min_chunk, allowance, max(most, 1))
+  expect met.list == plain.list and met.linked.files == plain.linked.files
+
+  var rng = random.new(seed)
+  target = 1 + rng.below(max(most - 1, 1))
+  visits = List.filled_by(4, _ => Size(rng.below(wanted.size)))
+  for room in [Size(allowance), file.size] {
+    output = split(program, wanted, min_chunk, room, target)
+    before = split(program, wanted, min_chunk, room)
+    expect output.visit(visits) == before.visit(visits)
+    for at, screen in output.list.screens {
+      expect screen.chunks.size <= before.list.screens[at].chunks.size
+      if room == file.size { expect screen.chunks.size - 1 <= target }
+    }
   }
 }

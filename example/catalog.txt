@@ -1,0 +1,5 @@
+signup: signup
+browse: browse
+search: search
+player: player
+account: account
