@@ -1,5 +1,6 @@
 // Merges groups of any size, to bring each screen down to a number of requests. The allowance still
 // holds, so a screen stays over that number if no two of its groups fit together.
+import bitset { BitSet }
 import ./ledger { Ledger }
 import ./merging
 
@@ -7,6 +8,9 @@ pub type Target = Int where it >= 1, "must be at least 1"
 
 // One of the groups that a screen requests.
 data Candidate { id: u32, screen_count: Size, bytes: Size }
+
+// Two candidates can only be merged if they're in the same pool. Each pool has its smallest first.
+data Pools { members: List<List<Candidate>> = [], pool_of: Map<u32, Size> = Map() }
 
 pub fn reduce(edit book: Ledger, target: Target) {
   for screen in 0..book.unused.size { reduce_screen(edit book, screen, target) }
@@ -24,14 +28,18 @@ fn reduce_screen(edit book: Ledger, screen: Size, target: Target) {
     if group.is_request_of(screen) { candidates.push(Candidate.of(book, u32(id))) }
   }
 
-  var requests = candidates.size
+  var requests = candidates.size, pools = Pools {}
   candidates.sort_by_int(candidate => candidate.bytes)
   var floors = Heap.of(candidates.map(candidate => (0.0, candidate)), is_before)
+  pools.add(candidates)
   while requests > target and floors.pop(is_before) is some((floor, candidate)) {
     if book.groups[candidate.id].screens.is_empty() { continue }  // It was merged into another.
-    (price, partner) = best_partner(book, candidates, candidate) else {
+    at = pools.pool_of.get(candidate.id) else panic("every candidate is in a pool")
+    edit pool = pools.members[at]
+    (price, partner) = best_partner(book, pool, candidate, floor) else {
       // Merges only use up the allowance and make groups larger, so it will never have one.
-      candidates.retain(other => other.id != candidate.id)
+      pool.retain(other => other.id != candidate.id)
+      pools.divide(at, book)
       continue
     }
 
@@ -43,10 +51,33 @@ fn reduce_screen(edit book: Ledger, screen: Size, target: Target) {
     book.merge(partner, candidate.id)
     requests -= 1
     merged = Candidate.of(book, candidate.id)
-    candidates.retain(other => other.id != partner and other.id != merged.id)
-    candidates.insert(candidates.partition_point(other => other.bytes < merged.bytes), merged)
+    pool.retain(other => other.id != partner and other.id != merged.id)
+    pool.insert(pool.partition_point(other => other.bytes < merged.bytes), merged)
     floors.push((0.0, merged), is_before)
   }
+}
+
+fn Pools.add(edit self, take pool: List<Candidate>) {
+  for candidate in pool { @pool_of[candidate.id] = @members.size }
+  @members.push(pool)
+}
+
+// A screen with no room for a pool's smallest has none for the rest, so two of them can only merge
+// if it needs both or neither. Once the allowance runs low, that saves trying nearly every pair.
+fn Pools.divide(edit self, at: Size, book: Ledger) {
+  [smallest, _, ..] = @members[at] else return
+  var full_screens = BitSet.new()
+  for screen in 0..book.unused.size {
+    if book.room(screen) < smallest.bytes { full_screens.add(screen) }
+  }
+
+  parts = replace(edit @members[at], []).group_by(candidate => {
+    var shared = copy full_screens
+    shared.retain_all(book.groups[candidate.id].screens)
+    copy shared.key()
+  })
+
+  for _, part in parts { @add(part) }
 }
 
 fn Candidate.of(book: Ledger, id: u32) -> Candidate {
@@ -59,7 +90,8 @@ fn is_before(a: (F64, Candidate), b: (F64, Candidate)) -> Bool {
 
 // Returns the lowest price of a merge that fits, and the partner for it. The candidates come
 // smallest first, so the cheap ones tend to be early, and the allowance seldom has to be checked.
-fn best_partner(book: Ledger, candidates: [Candidate], one: Candidate) -> (F64, u32)? {
+// None is cheaper than `floor`.
+fn best_partner(book: Ledger, candidates: [Candidate], one: Candidate, floor: F64) -> (F64, u32)? {
   group = book.groups[one.id]
   screens = group.screens.list()
   var best: u32? = none, best_price = F64.infinity()
@@ -70,6 +102,7 @@ fn best_partner(book: Ledger, candidates: [Candidate], one: Candidate) -> (F64, 
       merging.price_of((one.screen_count, one.bytes), (other.screen_count, other.bytes), shared)
     if price < best_price and book.can_merge(other.id, one.id) {
       (best, best_price) = (other.id, price)
+      if price <= floor { break }
     }
   }
 
