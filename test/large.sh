@@ -42,3 +42,18 @@ printf '0\n5000\n505000\n838300\n' | diff - actual
 ls out > before
 "$PROGRAM" split app screens -o out --allowance 20000 | diff - report
 ls out | diff - before
+
+# With room to merge, every screen comes down to the target, from up to 2,838 requests.
+"$PROGRAM" split app screens -o few --min-chunk 0 --allowance 100000000 --max-requests 6 > reduced
+grep -qx "Most requests after the first download: 6, for s[0-9]*\." reduced
+awk '/^s[0-9]/ { seen++; if ($2 > 7) over = 1 } END { exit over || seen != 199 }' reduced
+"$PROGRAM" run few home s200 s2 s3 > visit
+grep -v fetched visit | diff - actual
+
+# With less room, the target is missed. Requests are still saved, and no screen gains one.
+"$PROGRAM" split app screens -o few --min-chunk 0 > unmerged
+"$PROGRAM" split app screens -o few --min-chunk 0 --allowance 20000 --max-requests 6 > reduced
+awk '!/^s[0-9]/ { next }
+  FILENAME == "unmerged" { had[$1] = $2; next }
+  { seen++; saved += had[$1] - $2; if ($2 > had[$1] || $5 > 20000) over = 1 }
+  END { exit over || seen != 199 || saved == 0 }' unmerged reduced
