@@ -37,6 +37,11 @@ pub spec fn download(groups: [Group], screen: Int) -> Int {
   groups.sum(group => if group.screens.has(screen) { group.bytes } else { 0 })
 }
 
+// How many groups a screen fetches, apart from the first screen's.
+pub spec fn request_count(groups: [Group], screen: Int) -> Int {
+  groups.count(group => group.screens.has(screen) and not group.screens.has(0))
+}
+
 // Where a group ends up after these merges.
 spec fn host_after(merges: [Merge], group: Int) -> Int {
   claim result == group or any merge in merges { merge.into == result }
@@ -90,6 +95,9 @@ pub fn Ledger.merge(edit self, from: u32, into: u32) {
   proved require @has_room(from, into)
   claim identical(@original, old @original) and @allowance == old @allowance
   claim @unused.size == old @unused.size
+  claim every screen: Int {
+    request_count(@groups, screen) <= request_count(old @groups, screen)
+  }
 
   for screen in 0..@unused.size {
     @unused[screen] += gain(@groups[from], @groups[into], screen)

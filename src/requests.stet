@@ -1,7 +1,7 @@
 // Merges groups of any size, to bring each screen down to a number of requests. The allowance still
 // holds, so a screen stays over that number if no two of its groups fit together.
 import bitset { BitSet }
-import ./ledger { Ledger }
+import ./ledger { Ledger, request_count }
 import ./merging
 
 pub type Target = Int where it >= 1, "must be at least 1"
@@ -13,6 +13,21 @@ data Candidate { id: u32, screen_count: Size, bytes: Size }
 data Pools { members: List<List<Candidate>> = [], pool_of: Map<u32, Size> = Map() }
 
 pub fn reduce(edit book: Ledger, target: Target) {
+  claim identical(book.original, old book.original) and book.allowance == old book.allowance
+  claim book.unused.size == old book.unused.size
+
+  // No screen gains a request.
+  claim every screen: Int {
+    request_count(book.groups, screen) <= request_count(old book.groups, screen)
+  }
+
+  // Nothing changes unless a screen is over the target.
+  claim if (every screen in 0..book.unused.size {
+    request_count(old book.groups, screen) <= target
+  }) {
+    identical(book, old book)
+  }
+
   for screen in 0..book.unused.size { reduce_screen(edit book, screen, target) }
 }
 
@@ -23,13 +38,19 @@ pub fn reduce(edit book: Ledger, target: Target) {
 // no other pair fit or change its price, and the merged group starts again from 0. So if the
 // candidate with the lowest floor has a partner at that price, no pair is cheaper.
 fn reduce_screen(edit book: Ledger, screen: Size, target: Target) {
-  var candidates = List<Candidate>()
-  for id, group in book.groups {
-    if group.is_request_of(screen) { candidates.push(Candidate.of(book, u32(id))) }
+  claim identical(book.original, old book.original) and book.allowance == old book.allowance
+  claim book.unused.size == old book.unused.size
+  claim every other: Int {
+    request_count(book.groups, other) <= request_count(old book.groups, other)
   }
 
-  var requests = candidates.size, pools = Pools {}
-  candidates.sort_by_int(candidate => candidate.bytes)
+  claim if request_count(old book.groups, screen) <= target { identical(book, old book) }
+
+  candidates = candidates_for(book, screen)
+  var requests = candidates.size
+  if requests <= target { return }
+
+  var pools = Pools {}
   var floors = Heap.of(candidates.map(candidate => (0.0, candidate)), is_before)
   pools.add(candidates)
   while requests > target and floors.pop(is_before) is some((floor, candidate)) {
@@ -55,6 +76,19 @@ fn reduce_screen(edit book: Ledger, screen: Size, target: Target) {
     pool.insert(pool.partition_point(other => other.bytes < merged.bytes), merged)
     floors.push((0.0, merged), is_before)
   }
+}
+
+// Lists the groups that the screen requests, smallest first.
+fn candidates_for(book: Ledger, screen: Size) -> List<Candidate> {
+  claim result.size == request_count(book.groups, screen)
+
+  var candidates = List<Candidate>()
+  for id, group in book.groups {
+    if group.is_request_of(screen) { candidates.push(Candidate.of(book, u32(id))) }
+  }
+
+  candidates.sort_by_int(candidate => candidate.bytes)
+  candidates
 }
 
 fn Pools.add(edit self, take pool: List<Candidate>) {
@@ -92,6 +126,8 @@ fn is_before(a: (F64, Candidate), b: (F64, Candidate)) -> Bool {
 // smallest first, so the cheap ones tend to be early, and the allowance seldom has to be checked.
 // None is cheaper than `floor`.
 fn best_partner(book: Ledger, candidates: [Candidate], one: Candidate, floor: F64) -> (F64, u32)? {
+  claim if result is some((_, partner)) { book.has_room(partner, one.id) }
+
   group = book.groups[one.id]
   screens = group.screens.list()
   var best: u32? = none, best_price = F64.infinity()
