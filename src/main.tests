@@ -269,18 +269,9 @@ test "two splits into one folder never mix their chunks" with scenarios {
   })
 }
 
-// Whether a split has begun to write its loading list, which is its last file, in any folder.
-fn has_new_list(earlier: LoadingList) -> Bool {
-  var count = 0
-  main_host().edit_disk(disk => {
-    count = disk.files.count((path, _) => path.ends_with(loading_list.file_name))
-  })
-
-  count > 1 or saved_list() != earlier
-}
-
-test "a file that's put in the folder while the chunks are being written is kept" with scenarios {
-  operation = each(1..=80)
+test "a file that's put in the folder while it still has the old split is kept" with scenarios {
+  set_time_limit(120s)
+  operation = each(1..=200)
   with_example(() => {
     expect run_command("split app screens -o out").exit_code == 0
     earlier = saved_list()
@@ -289,14 +280,14 @@ test "a file that's put in the folder while the chunks are being written is kept
       1m,
       () => run_command(split_example),
       _ => {
-        if has_new_list(earlier) { return false }
+        if saved_list() != earlier { return false }
         write_file("out/notes", "mine")
         true
       },
     )
 
-    // The pauses go from before the first chunk to after the last.
-    if operation is 1 | 80 { expect was_added == (operation == 1) }
+    // The pauses go from before the first chunk to after the folder is replaced.
+    if operation is 1 | 200 { expect (was_added == true) == (operation == 1) }
     if was_added == true {
       expect read_file_bytes("out/notes") == "mine".bytes and saved_list() == earlier
       expect result == refusal("out: won't replace a folder that holds notes")
