@@ -1,4 +1,5 @@
 // These tests run the real main on a simulated machine.
+import io
 import json
 import random
 import sim
@@ -305,6 +306,140 @@ fn saved_files() -> Map<Text, List<u8>> {
   })
 
   files
+}
+
+type Files = Map<Text, List<u8>>
+
+const split_small = "split app after -o out"
+
+// Returns the files of a small split, which is left in the folder, and those of `split_small`.
+fn two_splits(has_swaps: Bool) -> (Files, Files) {
+  main_host().edit_disk(disk => { disk.supports_swaps = has_swaps })
+  write_file("before", "search: search")
+  write_file("after", "signup: signup")
+  expect run_command(split_small).exit_code == 0
+  newer = saved_files()
+  expect run_command("split app before -o out").exit_code == 0
+  (saved_files(), newer)
+}
+
+fn with_file(take files: Files, name: Str, contents: Str) -> Files {
+  files[name] = copy contents.bytes
+  files
+}
+
+fn has_hidden_files() -> Bool {
+  main_host().edit_disk(disk => disk.files.any((path, _) => path.starts_with(".")))
+}
+
+// More than the file operations of `split_small`.
+const last_pause = 240
+
+test "whatever is saved in the folder, at any moment of a split, is kept" with scenarios {
+  set_time_limit(300s)
+  (kind, has_swaps, operation) = (each(0..4), each(true, false), each(1..=last_pause))
+  with_example(() => {
+    (older, newer) = two_splits(has_swaps)
+    name: Text =
+      ["notes", "drafts/notes", loading_list.file_name, saved_list().chunks[0].file][kind]
+    (result, seen) = sim.pause_at_file_operation(
+      operation,
+      1m,
+      () => run_command(split_small),
+      _ => {
+        files = saved_files()
+        write_file("out/{name}", "mine")
+        files
+      },
+    )
+
+    if operation == last_pause { expect seen is none }
+    files = seen else return
+    expect saved_files().get(name) == "mine".bytes and not has_hidden_files()
+
+    // On a disk that can't swap, the folder is missing for a moment, and the save made a new one.
+    if files.is_empty() and not has_swaps { return }
+    expect saved_files() == with_file(files, name, "mine")
+    if files == older {
+      expect result == refusal("out: won't replace a folder that holds {name.cut('/').0}")
+    } else {
+      expect files == newer and result.exit_code == 0
+    }
+  })
+}
+
+test "a folder that someone makes during the first split is kept" with scenarios {
+  operation = each(1..=last_pause)
+  with_example(() => {
+    write_file("after", "signup: signup")
+    (result, seen) = sim.pause_at_file_operation(
+      operation,
+      1m,
+      () => run_command(split_small),
+      _ => {
+        files = saved_files()
+        write_file("out/notes", "mine")
+        files
+      },
+    )
+
+    files = seen else return
+    expect saved_files() == with_file(files, "notes", "mine") and not has_hidden_files()
+    if files.is_empty() {
+      expect result == refusal("out: won't replace a folder that holds notes")
+    } else {
+      expect result.exit_code == 0
+    }
+  })
+}
+
+// Whether some file with these contents is in the output folder, or is named by the message.
+fn can_find(contents: Str, message: Str) -> Bool {
+  main_host().edit_disk(disk => disk.files.any((path, bytes) => {
+    bytes == contents.bytes and (path.starts_with("out/") or message.contains(path))
+  }))
+}
+
+// Returns false if the folder has been removed.
+fn try_to_save(opened: io.Folder) -> Bool {
+  opened.save("notes", "mine") catch io.Error { reason: :missing, .. } { return false }
+  true
+}
+
+// A shell that's working in the folder still has the old one after it's replaced.
+test "no file is lost if a program has the old folder open, even if the split is killed"
+    with scenarios {
+  set_time_limit(300s)
+  (is_killed, has_rival, operation) = (each(false, true), each(false, true), each(1..=last_pause))
+  with_example(() => {
+    (older, newer) = two_splits(has_swaps: true)
+    opened = main_host().run_function(() => io.Folder.open_to_edit("out"))
+    (result, saved) = sim.pause_at_file_operation(
+      operation,
+      1m,
+      () => run_command(split_small),
+      caller => {
+        var texts = List<Text>()
+        if main_host().run_function(() => try_to_save(opened)) { texts.push("mine") }
+        if has_rival and read_file_bytes("out/notes") is none {
+          write_file("out/notes", "theirs")
+          texts.push("theirs")
+        }
+
+        if is_killed { sim.kill(caller) }
+        texts
+      },
+    )
+
+    texts = saved else return
+    last = if is_killed { run_command(split_small) } else { result }
+    expect texts.all(text => can_find(text, last.stderr))
+    if texts.size == 1 { expect read_file_bytes("out/notes") == texts[0].bytes }
+
+    var rest = saved_files()
+    rest.swap_remove("notes")
+    expect rest == older or rest == newer
+  })
 }
 
 // Does one of the things that a person or another tool might do to the output folder.
