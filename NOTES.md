@@ -10,7 +10,7 @@
 4. The reported download sizes are the sizes of the files, to the byte.
 5. The first download holds only what the first screen can reach.
 6. The chunks do just what the module did.
-7. A split, even a failed one, never leaves a mix of old and new chunks, or destroys a file that isn't the tool's. No other program may write to the output folder during a split.
+7. A split, even a failed one, never leaves a mix of old and new chunks, and never deletes a file that it didn't write, apart from the limits that README.md names. That includes a file that arrives during the split.
 8. A later call never finds a piece missing, whatever was merged and whichever screens were opened before.
 9. Code that's only behind a later link is never in the first download.
 10. No chunk is fetched twice in a run, so no variable is ever reset.
@@ -38,7 +38,8 @@
 - The output folder's parent has to exist. The folder can't be a link, or hold one of the inputs.
 - An output folder that isn't empty counts as an earlier split's if its `loading.json` reads as a loading list with at least one chunk and no unknown field, and each other file is a chunk on that list that still matches its hash. Anything else, even a damaged chunk or an older split's, has to be removed by hand.
 - If two splits save to one folder at once, one may be refused as busy, with exit code 2.
-- A split that's killed may leave a hidden folder, `.partial-tree-of-NAME`, beside the output. The next split removes it.
+- A split that's killed may leave a hidden folder, `.partial-tree-of-NAME`, beside the output. The next split removes it, after moving anyone else's files back to the output.
+- The new folder gets the old one's permissions, less the umask. Another user's folder is refused with exit code 2, and so is one whose group has rights that would be lost.
 - A text input that isn't UTF-8 counts as a file that can't be read, with exit code 2.
 - An entry point has to be a function, and the only item of that name.
 - Names are made of ASCII letters, digits, `_` and `.`. In the text form, an item's can't start with a digit.

@@ -92,13 +92,21 @@ fn split(module_file: cli.File, screens_file: cli.File, options: Split) {
     fail refused(module_file, "{item} has a later link to {target}, which isn't an entry point")
   }
 
+  // These only read. stet check takes them for edits, and warns, but the limits needn't be wider.
   out = options.out.path()
   if io.is_within(module_file.path(), out) or io.is_within(screens_file.path(), out) {
     fail refused(options.out, "won't replace a folder that holds an input")
   }
 
-  folder.save(out, output.list, output.linked.files) catch folder.Occupied(e) {
-    fail refused(options.out, "won't replace a folder that holds {e.name}")
+  folder.save(out, output.list, output.linked.files) catch failure {
+    match failure {
+      folder.Occupied(e) => fail refused(options.out, "won't replace a folder that holds {e.name}")
+      folder.Stranded(e) => fail refused(
+        options.out,
+        "a file that arrived during a split is beside it, at {e.path}. Move it away",
+      )
+      else => fail failure
+    }
   }
 
   io.write_stdout(output.list.report(with_requests: options.max_requests is not none))

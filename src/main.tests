@@ -1,4 +1,5 @@
 // These tests run the real main on a simulated machine.
+import file_details
 import io
 import json
 import random
@@ -439,6 +440,81 @@ test "no file is lost if a program has the old folder open, even if the split is
     var rest = saved_files()
     rest.swap_remove("notes")
     expect rest == older or rest == newer
+  })
+}
+
+test "on a disk that can't swap, a kill may leave no folder, and the next split puts it back"
+    with scenarios {
+  operation = each(1..=last_pause)
+  with_example(() => {
+    (older, newer) = two_splits(has_swaps: false)
+    _ = sim.pause_at_file_operation(operation, 1m, () => run_command(split_small), sim.kill)
+    left = saved_files()
+    expect left == older or left == newer or left.is_empty()
+
+    // The next split is killed too, as soon as there's a folder.
+    for later in 1..=last_pause {
+      if not saved_files().is_empty() { break }
+      _ = sim.pause_at_file_operation(later, 1m, () => run_command(split_small), sim.kill)
+    }
+
+    expect saved_files() == if left.is_empty() { older } else { left }
+    expect run_command(split_small).exit_code == 0
+    expect saved_files() == newer and not has_hidden_files()
+  })
+}
+
+test "a file that can't go back in the folder is named until it's moved" with scenarios {
+  with_example(() => {
+    (older, _) = two_splits(has_swaps: true)
+    path = ".partial-tree-of-out/tree/loading.json"
+    write_file(path, "mine")
+    expect run_command(split_small)
+      == refusal("out: a file that arrived during a split is beside it, at {path}. Move it away")
+    expect read_file_bytes(path) == "mine".bytes and saved_files() == older
+
+    remove_file(path)
+    expect run_command(split_small).exit_code == 0 and not has_hidden_files()
+  })
+}
+
+test "what an older version left when it was killed is removed" with scenarios {
+  with_example(() => {
+    write_file(".partial-tree-of-out/.partial-tree-lock", "")
+    write_file(".partial-tree-of-out/.partial-tree-9977952/0-ac08fce193e1ae01.chunk", "BC")
+    expect run_command(split_example).exit_code == 0 and not has_hidden_files()
+  })
+}
+
+test "a private folder stays private, and another user's isn't replaced" with scenarios {
+  with_example(() => {
+    expect run_command(split_example).exit_code == 0
+    main_host().run_function(() => file_details.chmod("out", 0o750))
+    expect run_command(split_example).exit_code == 0
+    expect main_host().run_function(() => file_details.metadata("out", false)?.mode) == 0o750
+
+    main_host().run_function(() => file_details.chown("out", none, 5))
+    expect run_command(split_example)
+      == CommandResult { exit_code: 2, stderr: "chunker: \"out\": access is denied\n" }
+
+    main_host().run_function(() => file_details.chown("out", 5, none))
+    expect run_command(split_example)
+      == CommandResult { exit_code: 2, stderr: "chunker: \"out\": it belongs to another user\n" }
+  })
+}
+
+test "the folder's name may end in a slash, or be as long as a name can be" with scenarios {
+  out: Text = each("out/", "o".repeat(238), "o".repeat(239), "o".repeat(255))
+  with_example(() => {
+    for _ in 0..2 {
+      expect run_command("split app screens -o {out}").exit_code == 0
+    }
+
+    expect run_command("run {out} signup").exit_code == 0
+
+    write_file("{out.trim_suffix("/")}/notes", "mine")
+    expect run_command("split app screens -o {out}")
+      == refusal("{out}: won't replace a folder that holds notes")
   })
 }
 
