@@ -120,3 +120,14 @@ test "the merges are those of a plain model that tries every pair" (seed: Int) {
   expect plain_outcomes(groups, screens, target, allowance)
     .has(hosts(groups, target, allowance, screens.size * spacing + 1))
 }
+
+// The time limit is the test. In cubic time, this takes minutes.
+test "a search screen that shares a text with each of thousands of pages is quick" {
+  set_time_limit(40s)
+  (pages, allowance) = (6000, each(4096, 1_000_000_000))
+  groups = List.filled_by(pages, page => group([1, page + 2], 100 + page * 4871 % 7900))
+  var book = Ledger.new(groups, pages + 2, allowance)
+  reduce(edit book, 6)
+  requests = book.groups.count(one => one.is_request_of(1))
+  expect if allowance == 4096 { 6 < requests < pages } else { requests == 6 }
+}
