@@ -121,13 +121,31 @@ test "the merges are those of a plain model that tries every pair" (seed: Int) {
     .has(hosts(groups, target, allowance, screens.size * spacing + 1))
 }
 
+// Who else needs a page's text, apart from the page and the search screen.
+type Site = plain | two_searches | topics | related_pages
+
 // The time limit is the test. In cubic time, this takes minutes.
 test "a search screen that shares a text with each of thousands of pages is quick" {
   set_time_limit(40s)
-  (pages, allowance) = (6000, each(4096, 1_000_000_000))
-  groups = List.filled_by(pages, page => group([1, page + 2], 100 + page * 4871 % 7900))
-  var book = Ledger.new(groups, pages + 2, allowance)
+  (site, has_layout, allowance) = (each(Site.all), each(false, true), each(4096, 1_000_000_000))
+  (first_page, pages) = (100, 6000)
+  var groups = List.filled_by(pages, page => {
+    others: List<Size> = match site {
+      :plain => []
+      :two_searches => [2]
+      :topics => [2 + page % 98]
+      :related_pages => [first_page + (page + 1) % pages, first_page + page * 31 % pages]
+    }
+
+    group(others + [1, first_page + page], 100 + page * 4871 % 7900)
+  })
+
+  if has_layout {
+    groups.push(group(List.filled_by(first_page + pages - 1, n => Size(n + 1)), 50))
+  }
+
+  var book = Ledger.new(groups, first_page + pages, allowance)
   reduce(edit book, 6)
   requests = book.groups.count(one => one.is_request_of(1))
-  expect if allowance == 4096 { 6 < requests < pages } else { requests == 6 }
+  expect if allowance == 4096 { 6 < requests < pages } else { requests <= 6 }
 }
