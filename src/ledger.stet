@@ -90,11 +90,40 @@ pub fn Ledger.can_merge(self, a: Size, b: Size) -> Bool {
   every screen in 0..@unused.size { gain(@groups[a], @groups[b], screen) <= @room(screen) }
 }
 
+// Whether each group's screens are all on its list.
+pub spec fn Ledger.is_listed(self, screens_of: [List<Size>]) -> Bool {
+  screens_of.size == @groups.size and every id, group in @groups {
+    every screen: Int {
+      if group.screens.has(screen) {
+        any listed in screens_of[id] { listed == screen }
+      }
+    }
+  }
+}
+
+// As `can_merge`, but it looks only at the two groups' own screens, however many others there are.
+pub fn Ledger.can_merge_listed(self, a: Size, b: Size, screens_of: [List<Size>]) -> Bool {
+  require a < @groups.size, b < @groups.size
+  proved require @is_listed(screens_of)
+  claim if result { @has_room(a, b) }
+
+  @can_take(screens_of[a], @groups[b]) and @can_take(screens_of[b], @groups[a])
+}
+
+fn Ledger.can_take(self, screens: [Size], group: Group) -> Bool {
+  screens.all(screen => group.bytes <= @room(screen) or group.screens.has(screen))
+}
+
 pub fn Ledger.merge(edit self, from: u32, into: u32) {
   require from != into, from < @groups.size, into < @groups.size
   proved require @has_room(from, into)
   claim identical(@original, old @original) and @allowance == old @allowance
   claim @unused.size == old @unused.size
+  claim every screen: Int { not @groups[from].screens.has(screen) }
+  claim every id, group in @groups {
+    id == from or id == into or identical(group, (old @groups)[id])
+  }
+
   claim every screen: Int {
     request_count(@groups, screen) <= request_count(old @groups, screen)
   }

@@ -83,7 +83,7 @@ fn best_partner(book: Ledger, peers: Rows, id: u32) -> u32? {
 }
 
 // Returns how many screens have both groups. `screens` lists the first group's.
-pub fn count_shared(group: Group, screens: [Size], other: Group) -> Size {
+fn count_shared(group: Group, screens: [Size], other: Group) -> Size {
   // Comparing whole sets takes a step for every 64 screens, however few the group has.
   if screens.size < group.screens.key().size {
     screens.count(screen => other.screens.has(screen))
