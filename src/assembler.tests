@@ -70,3 +70,9 @@ test "a mistake is reported with its line" {
   expect complaint("constant c 9223372036854775808")
     == "line 1: 9223372036854775808 isn't a 64-bit whole number"
 }
+
+test "half of a surrogate pair is refused" {
+  escapes = each(`Now showing \ud83d`, `\ude00`, `\uDE00\uD83D!`, `\\ud83d\ude00`)
+  expect complaint("text fine \"ok\"\n\ntext teaser \"{escapes}\"")
+    == "line 3: the text has half of a surrogate pair"
+}
