@@ -17,6 +17,7 @@
 11. `--max-requests` never gives a screen more requests than it had without it.
 12. If no screen is over `--max-requests`, the option changes no file.
 13. Without `--max-requests`, every merge has a small chunk in it, and the report has no line about requests.
+14. A text is either stored just as it was written, or refused.
 
 ## Other rules
 - The first screen listed is the first download, and nothing is merged into it.

@@ -77,8 +77,15 @@ fn number_items(definitions: [Definition]) -> Symbols fails Mistake {
 }
 
 fn unquote(definition: Definition) -> Text fails Mistake {
-  json.try_decode<Text>(definition.value)
+  text = json.try_decode<Text>(definition.value)
     else fail definition.head.mistake("expected text in double quotes")
+
+  // It was read as U+FFFD, which isn't what was written.
+  if json.has_lone_surrogate(definition.value) {
+    fail definition.head.mistake("the text has half of a surrogate pair")
+  }
+
+  text
 }
 
 fn put_cells(edit body: List<u8>, definition: Definition, symbols: Symbols) fails Mistake {

@@ -76,3 +76,35 @@ test "half of a surrogate pair is refused" {
   expect complaint("text fine \"ok\"\n\ntext teaser \"{escapes}\"")
     == "line 3: the text has half of a surrogate pair"
 }
+
+table Piece   | written: Str | meant: Str {
+  high        | `\ud83d`     | ""
+  low         | `\uDE00`     | ""
+  backslash   | `\\`         | `\`
+  letters     | "ud83d"      | "ud83d"
+  quote       | `\"`         | `"`
+  escaped     | `\u0041`     | "A"
+  replacement | `\ufffd`     | "\u{fffd}"
+  emoji       | "😀"         | "😀"
+}
+
+// Returns none if a half is on its own.
+fn meaning(pieces: [Piece]) -> Text? {
+  match pieces {
+    [] => ""
+    [:high, :low, ..] => "😀{try meaning(pieces[2..])}"
+    [:high | :low, ..] => none
+    [first, ..] => "{first.meant}{try meaning(pieces[1..])}"
+  }
+}
+
+test "a text is stored just as it was written, or refused" {
+  pieces = List.filled_by(each(0..=4), _ => each(Piece.all))
+  text = "text t \"{pieces.map(piece => piece.written).join("")}\""
+  if meaning(pieces) is some(meant) {
+    file = assemble(text)
+    expect binary.decode_module(file).items[0].body == meant.bytes
+  } else {
+    expect complaint(text) == "line 1: the text has half of a surrogate pair"
+  }
+}
