@@ -32,6 +32,12 @@ test "assemble writes a module, or says why it can't" with scenarios {
 
     write_file("bad.asm", "function f\n  call g\n")
     expect run_command("assemble bad.asm -o bad") == refusal("bad.asm: line 2: unknown name g")
+    write_file(
+      "cut.asm",
+      "function home\n  ref teaser\n  print\ntext teaser \"Now showing \\ud83d\"\n",
+    )
+    expect run_command("assemble cut.asm -o bad")
+      == refusal("cut.asm: line 4: the text has half of a surrogate pair")
     expect read_file_bytes("bad") is none
     expect run_command("assemble app.asm -o app.asm")
       == refusal("app.asm: the module would overwrite its source")
@@ -979,7 +985,13 @@ test "the target gives way to the allowance, and missing it isn't an error" with
     before = saved_files()
     missed = run_command("{split_catalog} --allowance 0 --max-requests 1")
     expect missed.exit_code == 0 and missed.stderr == "" and saved_files() == before
-    expect missed.stdout.contains("\nMost requests after the first download: 4, for browse.\n\n")
+    expect missed.stdout.contains("""
+
+      Most requests after the first download: 4, for browse.
+      Screens still over --max-requests: 4. To merge further, raise --allowance from 0.
+
+
+      """)
   })
 }
 
@@ -992,8 +1004,156 @@ test "a target that isn't a whole number from 1 up is a wrong command line" with
   })
 }
 
-test "the help has the option for requests" with scenarios {
+test "the help has the option for requests, and says that it keeps to the allowance"
+    with scenarios {
   with_catalog(() => {
-    expect run_command("split --help").stdout.contains("--max-requests N")
+    help = run_command("split --help").stdout
+    expect help.contains("--max-requests N") and help.contains("within the allowance")
+  })
+}
+
+const tips =
+  List.filled(12, "Type a word or two, and choose an answer from the list below.").join(" ")
+
+const kids_answer = "A child's profile shows only the films that you allow,"
+  + " and needs your code before anything else can be played or bought."
+
+const help_source = """
+  function home
+    ref hello
+    print
+    ref smile
+    print
+    ref escape
+    print
+    ref unknown
+    print
+  text hello "Help"
+  text smile "\\ud83d\\ude00"
+  text escape "\\\\ud83d"
+  text unknown "\\ufffd"
+  function search
+    ref tips
+    print
+    ref t_fees
+    print
+    ref t_cancel
+    print
+    ref t_devices
+    print
+    ref t_offline
+    print
+    ref t_kids
+    print
+  text tips "{tips}"
+  function fees
+    ref t_fees
+    print
+  text t_fees "No fees."
+  function cancel
+    ref t_cancel
+    print
+  text t_cancel "Cancel at any time."
+  function devices
+    ref t_devices
+    print
+  text t_devices "Watch on a phone, a tablet or a television."
+  function offline
+    ref t_offline
+    print
+  text t_offline "Films that you've saved can be watched for thirty days without a connection."
+  function kids
+    ref t_kids
+    print
+  text t_kids "{kids_answer}"
+  """
+
+// As `with_example`, for help pages with a search screen that prints all their answers.
+fn with_help(scene: fn()) {
+  names = ["home", "search", "fees", "cancel", "devices", "offline", "kids"]
+  screens_text = names.map(name => "{name}: {name}\n").join("")
+  files = [("app.asm", help_source.bytes), ("screens", screens_text.bytes)]
+  scenarios.run(main, autostart: false, files: files, () => {
+    expect run_command("assemble app.asm -o app") == CommandResult {}
+    scene()
+  })
+}
+
+const split_help = "split app screens -o out --min-chunk 0"
+
+test "the report says how many screens are still over the target, and what to do" with scenarios {
+  with_help(() => {
+    expect run_command("{split_help} --max-requests 1 --allowance 0") == CommandResult {
+      stdout: """
+        The first download is 52 bytes, of 1262 in 12 chunks.
+        Most requests after the first download: 6, for search.
+        Screens still over --max-requests: 6. To merge further, raise --allowance from 0.
+
+        screen   chunks  bytes  after first  unused
+        home          1     52            0       0
+        search        7   1172         1120       0
+        fees          3     93           41       0
+        cancel        3    104           52       0
+        devices       3    128           76       0
+        offline       3    161          109       0
+        kids          3    205          153       0
+
+        """,
+    }
+
+    expect run_command("{split_help} --max-requests 2 --allowance 60") == CommandResult {
+      stdout: """
+        The first download is 52 bytes, of 1249 in 11 chunks.
+        Most requests after the first download: 5, for search.
+        Screens still over --max-requests: 1. To merge further, raise --allowance from 60.
+
+        screen   chunks  bytes  after first  unused
+        home          1     52            0       0
+        search        6   1159         1107       0
+        fees          3    114           62      21
+        cancel        3    114           62      10
+        devices       3    128           76       0
+        offline       3    161          109       0
+        kids          3    205          153       0
+
+        """,
+    }
+
+    expect run_command("{split_help} --max-requests 2 --allowance 4096") == CommandResult {
+      stdout: """
+        The first download is 52 bytes, of 1210 in 8 chunks.
+        Most requests after the first download: 2, for search.
+
+        screen   chunks  bytes  after first  unused
+        home          1     52            0       0
+        search        3   1120         1068       0
+        fees          3    359          307     266
+        cancel        3    359          307     255
+        devices       3    359          307     231
+        offline       3    359          307     198
+        kids          3    359          307     154
+
+        """,
+    }
+
+    expect run_command("run out home kids search") == CommandResult {
+      stdout: """
+        [home: fetched 52 bytes]
+        Help
+        😀
+        \\ud83d
+        \u{fffd}
+        [kids: fetched 307 bytes]
+        {kids_answer}
+        [search: fetched 779 bytes]
+        {tips}
+        No fees.
+        Cancel at any time.
+        Watch on a phone, a tablet or a television.
+        Films that you've saved can be watched for thirty days without a connection.
+        {kids_answer}
+
+        """,
+    }
   })
 }
