@@ -1157,3 +1157,22 @@ test "the report says how many screens are still over the target, and what to do
     }
   })
 }
+
+test "the report has that line just when a screen on the loading list is over" with scenarios {
+  (target, allowance) = (each(1..=7), each(0, 30, 60, 200, 4096))
+  with_help(() => {
+    result = run_command("{split_help} --max-requests {target} --allowance {allowance}")
+    screens = saved_list().screens
+    expect result.exit_code == 0 and screens.all(screen => screen.unused_bytes <= allowance)
+
+    over = screens.count(screen => screen.chunks.count(chunk => chunk != 0) > target)
+    lines = result.stdout.lines()
+    expect lines[1].starts_with("Most requests")
+    expect lines[2]
+      == if over == 0 {
+        ""
+      } else {
+        "Screens still over --max-requests: {over}. To merge further, raise --allowance from {allowance}."
+      }
+  })
+}
