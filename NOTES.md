@@ -1,12 +1,12 @@
 # Notes
 
 ## Open questions about the spec
-- Should `--max-requests` be able to go over the allowance? Its ticket says to merge chunks "however large they are", and doesn't mention the allowance. That's taken to lift only `--min-chunk`, since SPEC.md sets the allowance and N is only a target. So rule 3 holds, and reaching N may take a larger `--allowance`.
+None.
 
 ## Rules that must always hold
 1. A screen never finds a piece missing: its loading list covers everything that it can reach.
 2. Screens never disagree about a variable: writable data lives in exactly one chunk.
-3. Merging never makes a screen download more unused bytes than the allowance.
+3. Merging never makes a screen download more unused bytes than the allowance, even to meet `--max-requests`.
 4. The reported download sizes are the sizes of the files, to the byte.
 5. The first download holds only what the first screen can reach.
 6. The chunks do just what the module did.
@@ -18,6 +18,7 @@
 12. If no screen is over `--max-requests`, the option changes no file.
 13. Without `--max-requests`, every merge has a small chunk in it, and the report has no line about requests.
 14. A text is either stored just as it was written, or refused.
+15. Whenever a screen stays over `--max-requests`, the report says so.
 
 ## Other rules
 - The first screen listed is the first download, and nothing is merged into it.

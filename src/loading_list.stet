@@ -85,7 +85,10 @@ pub fn is_output_name(name: Str) -> Bool {
 
 pub fn LoadingList.encode(self) -> Text { json.encode(self) + "\n" }
 
-pub fn LoadingList.report(self, with_requests: Bool = false) -> Text {
+// What `--max-requests` asked for, and the allowance that it had.
+pub data Goal { max_requests: Int, allowance: Size }
+
+pub fn LoadingList.report(self, goal: Goal? = none) -> Text {
   first_bytes = @chunks[0].bytes
   var rows: List<List<Text>> = [["screen", "chunks", "bytes", "after first", "unused"]]
   for screen in @screens {
@@ -106,17 +109,26 @@ pub fn LoadingList.report(self, with_requests: Bool = false) -> Text {
     text.add("No screen needs chunk {spare}, which is {@chunks[spare].bytes} bytes.\n")
   }
 
-  if with_requests { text.add(@report_requests()) }
+  if goal is some(asked) { text.add(@report_requests(asked)) }
   text.add("\n" + unicode.format_table(rows, [:left, :right, :right, :right, :right]))
   leads = @report_leads()
   if leads.is_empty() { text } else { text + "\n" + leads }
 }
 
-fn LoadingList.report_requests(self) -> Text {
+fn LoadingList.report_requests(self, goal: Goal) -> Text {
   // On a tie, this is the first.
   most = @screens.max_by(screen => screen.chunks.size) else panic("a split has a screen")
-  "Most requests after the first download: {most.chunks.size - 1}, for {most.name}.\n"
+  var text = "Most requests after the first download: {most.requests()}, for {most.name}.\n"
+  over = @screens.count(screen => screen.requests() > goal.max_requests)
+  if over > 0 {
+    text.add("Screens still over --max-requests: {over}. ")
+    text.add("To merge further, raise --allowance from {goal.allowance}.\n")
+  }
+
+  text
 }
+
+fn ScreenLoad.requests(self) -> Int { @chunks.size - 1 }
 
 fn LoadingList.report_leads(self) -> Text {
   var text = ""

@@ -9,6 +9,7 @@ import ./folder
 import ./later
 import ./listing
 import ./loader { Loader }
+import ./loading_list { Goal }
 import ./requests
 import ./screens
 import ./splitter
@@ -29,10 +30,11 @@ data Assemble {
 }
 
 data Split {
-  out: cli.File,  // the folder to write, or to replace if an earlier split wrote it
+  out: cli.File,           // the folder to write, or to replace if an earlier split wrote it
   min_chunk: Size = 4096,  // try to merge chunks that are smaller than this
   allowance: Size = 4096,  // the unused bytes that merging may add to each screen
-  max_requests: requests.Target?,  // try for at most N chunks a screen, after the first download
+  // try for at most N chunks a screen, after the first download, staying within the allowance
+  max_requests: requests.Target?,
   items: Bool,  // also list the items in each chunk
 }
 
@@ -109,7 +111,9 @@ fn split(module_file: cli.File, screens_file: cli.File, options: Split) {
     }
   }
 
-  io.write_stdout(output.list.report(with_requests: options.max_requests is not none))
+  goal =
+    options.max_requests.map(max_requests => Goal { max_requests, allowance: options.allowance })
+  io.write_stdout(output.list.report(goal))
   if options.items {
     io.write_stdout(listing.item_names(program, output.chunks, output.linked.new_id))
   }
