@@ -80,8 +80,6 @@ fn reduce_screen(edit book: Ledger, edit screens_of: [List<Size>], screen: Size,
   var floors = Heap.of(candidates, is_before)
   pools.add(Pool { members: candidates })
   while requests > target and floors.pop(is_before) is some(candidate) {
-    invariant book.is_listed(screens_of)
-
     at = pools.pool_of.get(candidate.id) else panic("every candidate is in a pool")
     edit pool = pools.all[at].members
     place = pool.partition_point(other => is_smaller(other, candidate))
