@@ -8,14 +8,13 @@ import server/scenarios {
   CommandResult, check_all_or_nothing, check_concurrent, main_host, read_file_bytes, remove_file,
   run_command, write_file,
 }
+import ./apps { App }
 import ./loading_list { LoadingList }
 
-const example_source: [u8] = embed "../example/streaming.asm"
-const example_screens: [u8] = embed "../example/screens.txt"
-
-// Runs a test's commands on a machine that has the example, both as text and as the module `app`.
-fn with_example(scene: fn()) {
-  files = [("app.asm", example_source), ("screens", example_screens)]
+// Runs a test's commands on a machine that has the app's files, `app.asm` and `screens`, and its
+// module, `app`.
+fn with_app(app: App, scene: fn()) {
+  files = [("app.asm", app.source.bytes), ("screens", app.screens.bytes)]
   scenarios.run(main, autostart: false, files: files, () => {
     expect run_command("assemble app.asm -o app") == CommandResult {}
     scene()
@@ -27,7 +26,7 @@ fn refusal(message: Str) -> CommandResult {
 }
 
 test "assemble writes a module, or says why it can't" with scenarios {
-  with_example(() => {
+  with_app(apps.streaming, () => {
     expect read_file_bytes("app") is some(file) and file.starts_with("BCM1")
 
     write_file("bad.asm", "function f\n  call g\n")
@@ -57,7 +56,7 @@ fn saved_size(list: LoadingList, chunk: Size) -> Int {
 }
 
 test "split reports each screen's download" with scenarios {
-  with_example(() => {
+  with_app(apps.streaming, () => {
     expect run_command(split_example) == CommandResult {
       stdout: """
         The first download is 75 bytes, of 747 in 6 chunks.
@@ -77,7 +76,7 @@ test "split reports each screen's download" with scenarios {
 
 test "the reported sizes are those of the files on the disk" with scenarios {
   allowance = each(0, 40, 1000)
-  with_example(() => {
+  with_app(apps.streaming, () => {
     expect run_command("split app screens -o out --allowance {allowance}").exit_code == 0
     list = saved_list()
     for number, chunk in list.chunks { expect chunk.bytes == saved_size(list, number) }
@@ -89,7 +88,7 @@ test "the reported sizes are those of the files on the disk" with scenarios {
 }
 
 test "split names the input that's wrong, and writes nothing" with scenarios {
-  with_example(() => {
+  with_app(apps.streaming, () => {
     write_file("typo", "signup: sign_up")
     expect run_command("split app typo -o out")
       == refusal("typo: line 1: the module has no sign_up")
@@ -101,7 +100,7 @@ test "split names the input that's wrong, and writes nothing" with scenarios {
 }
 
 test "a second split replaces the first, and leaves none of its chunks" with scenarios {
-  with_example(() => {
+  with_app(apps.streaming, () => {
     expect run_command("split app screens -o out --allowance 0").exit_code == 0
     earlier = saved_list()
     expect run_command(split_example).exit_code == 0
@@ -114,9 +113,9 @@ test "a second split replaces the first, and leaves none of its chunks" with sce
 }
 
 test "a folder that holds someone else's file, or an input, isn't replaced" with scenarios {
-  with_example(() => {
+  with_app(apps.streaming, () => {
     expect run_command(split_example).exit_code == 0
-    write_file("out/loading.json", example_screens)
+    write_file("out/loading.json", apps.streaming.screens)
     expect run_command("split app out/loading.json -o out")
       == refusal("out: won't replace a folder that holds an input")
 
@@ -129,7 +128,7 @@ test "a folder that holds someone else's file, or an input, isn't replaced" with
 
 test "a file isn't taken for an earlier split's just because of its name" with scenarios {
   name = each("loading.json", "1-0123456789abcdef.chunk", "intro.chunk", ".htaccess")
-  with_example(() => {
+  with_app(apps.streaming, () => {
     write_file("out/{name}", `{"layers":[]}`)
     expect run_command(split_example) == refusal("out: won't replace a folder that holds {name}")
     expect read_file_bytes("out/{name}") == `{"layers":[]}`.bytes
@@ -137,7 +136,7 @@ test "a file isn't taken for an earlier split's just because of its name" with s
 }
 
 test "a file that no split wrote is kept, even beside a real loading list" with scenarios {
-  with_example(() => {
+  with_app(apps.streaming, () => {
     expect run_command(split_example).exit_code == 0
     name = each("9-0123456789abcdef.chunk", saved_list().chunks[1].file)
     write_file("out/{name}", "mine")
@@ -148,7 +147,7 @@ test "a file that no split wrote is kept, even beside a real loading list" with 
 
 test "another tool's list isn't taken for ours just because it has our fields" with scenarios {
   theirs = each(`{"chunks":[],"screens":[],"layers":[1]}`, `{"chunks":[],"screens":[]}`)
-  with_example(() => {
+  with_app(apps.streaming, () => {
     write_file("out/loading.json", theirs)
     expect run_command(split_example)
       == refusal("out: won't replace a folder that holds loading.json")
@@ -157,7 +156,7 @@ test "another tool's list isn't taken for ours just because it has our fields" w
 }
 
 test "an output that's a file, or has a folder in it, is left alone" with scenarios {
-  with_example(() => {
+  with_app(apps.streaming, () => {
     write_file("plain", "mine")
     expect run_command("split app screens -o plain") == CommandResult {
       exit_code: 2,
@@ -176,7 +175,7 @@ test "an output that's a file, or has a folder in it, is left alone" with scenar
 
 test "whatever fails, the folder has the old split or the new one" with scenarios {
   set_time_limit(120s)
-  with_example(() => {
+  with_app(apps.streaming, () => {
     write_file("screens", "signup: signup\nplayer: player")
     expect run_command("split app screens -o out").exit_code == 0
     write_file("screens", "signup: signup\nsearch: search")
@@ -185,7 +184,7 @@ test "whatever fails, the folder has the old split or the new one" with scenario
 }
 
 test "run fetches each chunk once, and the screens share their variables" with scenarios {
-  with_example(() => {
+  with_app(apps.streaming, () => {
     expect run_command(split_example).exit_code == 0
     expect run_command("run out signup player account") == CommandResult {
       stdout: """
@@ -208,7 +207,7 @@ test "run fetches each chunk once, and the screens share their variables" with s
 }
 
 test "run says why a screen can't be opened" with scenarios {
-  with_example(() => {
+  with_app(apps.streaming, () => {
     expect run_command(split_example).exit_code == 0
     expect run_command("run out shop") == refusal("out: there's no screen called shop")
     expect run_command("run out signup --max-steps 1") == CommandResult {
@@ -228,7 +227,7 @@ test "run says why a screen can't be opened" with scenarios {
 
 test "run refuses a damaged loading list, and a damaged chunk that has the right hash"
     with scenarios {
-  with_example(() => {
+  with_app(apps.streaming, () => {
     expect run_command(split_example).exit_code == 0
     var list = saved_list()
     name = loading_list.chunk_name(0, "BCC1")
@@ -243,7 +242,7 @@ test "run refuses a damaged loading list, and a damaged chunk that has the right
 }
 
 test "the listings say what went where, and which links became imports" with scenarios {
-  with_example(() => {
+  with_app(apps.streaming, () => {
     write_file("small.asm", "function b\ncall a\nref t\npush 4\ntext t \"hi\"\nfunction a")
     write_file("screens", "home: a\nlater: b")
     expect run_command("assemble small.asm -o small").exit_code == 0
@@ -271,7 +270,7 @@ test "the listings say what went where, and which links became imports" with sce
 }
 
 test "two splits into one folder never mix their chunks" with scenarios {
-  with_example(() => {
+  with_app(apps.streaming, () => {
     write_file("fewer", "signup: signup\nsearch: search")
     check_concurrent("split app screens -o out", "split app fewer -o out", busy: ["it's busy"])
   })
@@ -280,7 +279,7 @@ test "two splits into one folder never mix their chunks" with scenarios {
 test "a file that's put in the folder while it still has the old split is kept" with scenarios {
   set_time_limit(120s)
   operation = each(1..=200)
-  with_example(() => {
+  with_app(apps.streaming, () => {
     expect run_command("split app screens -o out").exit_code == 0
     earlier = saved_list()
     (result, was_added) = sim.pause_at_file_operation(
@@ -303,9 +302,12 @@ test "a file that's put in the folder while it still has the old split is kept" 
   })
 }
 
-// Returns the files in the output folder, by name.
-fn saved_files() -> Map<Text, List<u8>> {
-  var files = Map<Text, List<u8>>()
+// Each file's contents, by its name.
+type Files = Map<Text, List<u8>>
+
+// Returns the files in the output folder.
+fn saved_files() -> Files {
+  var files: Files = Map()
   main_host().edit_disk(disk => {
     for path, contents in disk.files {
       if path.strip_prefix("out/") is some(name) { files[name] = contents }
@@ -314,8 +316,6 @@ fn saved_files() -> Map<Text, List<u8>> {
 
   files
 }
-
-type Files = Map<Text, List<u8>>
 
 const split_small = "split app after -o out"
 
@@ -345,7 +345,7 @@ const last_pause = 240
 test "whatever is saved in the folder, at any moment of a split, is kept" with scenarios {
   set_time_limit(300s)
   (kind, has_swaps, operation) = (each(0..4), each(true, false), each(1..=last_pause))
-  with_example(() => {
+  with_app(apps.streaming, () => {
     (older, newer) = two_splits(has_swaps)
     name: Text =
       ["notes", "drafts/notes", loading_list.file_name, saved_list().chunks[0].file][kind]
@@ -377,7 +377,7 @@ test "whatever is saved in the folder, at any moment of a split, is kept" with s
 
 test "a folder that someone makes during the first split is kept" with scenarios {
   operation = each(1..=last_pause)
-  with_example(() => {
+  with_app(apps.streaming, () => {
     write_file("after", "signup: signup")
     (result, seen) = sim.pause_at_file_operation(
       operation,
@@ -418,7 +418,7 @@ test "no file is lost if a program has the old folder open, even if the split is
     with scenarios {
   set_time_limit(300s)
   (is_killed, has_rival, operation) = (each(false, true), each(false, true), each(1..=last_pause))
-  with_example(() => {
+  with_app(apps.streaming, () => {
     (older, newer) = two_splits(has_swaps: true)
     opened = main_host().run_function(() => io.Folder.open_to_edit("out"))
     (result, saved) = sim.pause_at_file_operation(
@@ -452,7 +452,7 @@ test "no file is lost if a program has the old folder open, even if the split is
 test "on a disk that can't swap, a kill may leave no folder, and the next split puts it back"
     with scenarios {
   operation = each(1..=last_pause)
-  with_example(() => {
+  with_app(apps.streaming, () => {
     (older, newer) = two_splits(has_swaps: false)
     _ = sim.pause_at_file_operation(operation, 1m, () => run_command(split_small), sim.kill)
     left = saved_files()
@@ -471,7 +471,7 @@ test "on a disk that can't swap, a kill may leave no folder, and the next split 
 }
 
 test "a file that can't go back in the folder is named until it's moved" with scenarios {
-  with_example(() => {
+  with_app(apps.streaming, () => {
     (older, _) = two_splits(has_swaps: true)
     path = ".partial-tree-of-out/tree/loading.json"
     write_file(path, "mine")
@@ -485,7 +485,7 @@ test "a file that can't go back in the folder is named until it's moved" with sc
 }
 
 test "what an older version left when it was killed is removed" with scenarios {
-  with_example(() => {
+  with_app(apps.streaming, () => {
     write_file(".partial-tree-of-out/.partial-tree-lock", "")
     write_file(".partial-tree-of-out/.partial-tree-9977952/0-ac08fce193e1ae01.chunk", "BC")
     expect run_command(split_example).exit_code == 0 and not has_hidden_files()
@@ -493,7 +493,7 @@ test "what an older version left when it was killed is removed" with scenarios {
 }
 
 test "a private folder stays private, and another user's isn't replaced" with scenarios {
-  with_example(() => {
+  with_app(apps.streaming, () => {
     expect run_command(split_example).exit_code == 0
     main_host().run_function(() => file_details.chmod("out", 0o750))
     expect run_command(split_example).exit_code == 0
@@ -511,7 +511,7 @@ test "a private folder stays private, and another user's isn't replaced" with sc
 
 test "the folder's name may end in a slash, or be as long as a name can be" with scenarios {
   out: Text = each("out/", "o".repeat(238), "o".repeat(239), "o".repeat(255))
-  with_example(() => {
+  with_app(apps.streaming, () => {
     for _ in 0..2 {
       expect run_command("split app screens -o {out}").exit_code == 0
     }
@@ -525,7 +525,7 @@ test "the folder's name may end in a slash, or be as long as a name can be" with
 }
 
 // Does one of the things that a person or another tool might do to the output folder.
-fn meddle(edit rng: random.Rng, ours: Map<Text, List<u8>>, others: Map<Text, List<u8>>) {
+fn meddle(edit rng: random.Rng, ours: Files, others: Files) {
   name = ours.keys()[rng.below(ours.size)]
   other = others.keys()[rng.below(others.size)]
   match rng.below(5) {
@@ -543,7 +543,7 @@ fn meddle(edit rng: random.Rng, ours: Map<Text, List<u8>>, others: Map<Text, Lis
 
 test "a folder is replaced just when all that it holds is as the last split left it" (seed: Int)
     with scenarios {
-  with_example(() => {
+  with_app(apps.streaming, () => {
     expect run_command("split app screens -o out").exit_code == 0
     older = saved_files()
     expect run_command(split_example).exit_code == 0
@@ -563,22 +563,10 @@ test "a folder is replaced just when all that it holds is as the last split left
   })
 }
 
-const routes_source: [u8] = embed "../example/routes.asm"
-const routes_screens: [u8] = embed "../example/routes.txt"
-
-// As `with_example`, for the example that has later links.
-fn with_routes(scene: fn()) {
-  files = [("app.asm", routes_source), ("screens", routes_screens)]
-  scenarios.run(main, autostart: false, files: files, () => {
-    expect run_command("assemble app.asm -o app") == CommandResult {}
-    scene()
-  })
-}
-
 const split_routes = "split app screens -o out --min-chunk 0"
 
 test "a later link has to name an entry point, unless no screen reaches it" with scenarios {
-  with_routes(() => {
+  with_app(apps.routes, () => {
     write_file("fewer", "signup: signup\npay: checkout\ntrailer: preview\n")
     stray = refusal("app: routes has a later link to play, which isn't an entry point")
     expect run_command("split app fewer -o out") == stray and saved_files().is_empty()
@@ -587,14 +575,14 @@ test "a later link has to name an entry point, unless no screen reaches it" with
     before = saved_files()
     expect run_command("split app fewer -o out") == stray and saved_files() == before
 
-    write_file("more", concat([routes_screens, "offer: old_offer"]))
+    write_file("more", apps.routes.screens + "offer: old_offer")
     expect run_command("split app more -o out")
       == refusal("app: old_offer has a later link to old_page, which isn't an entry point")
   })
 }
 
 test "show gives a later link's target by its id among all the chunks" with scenarios {
-  with_routes(() => {
+  with_app(apps.routes, () => {
     expect run_command(split_routes).exit_code == 0
     expect run_command("show out/0-4cc07d351f916fe7.chunk") == CommandResult {
       stdout: """
@@ -634,7 +622,7 @@ test "show gives a later link's target by its id among all the chunks" with scen
 }
 
 test "a later call fetches what its screen is missing, and no variable is reset" with scenarios {
-  with_routes(() => {
+  with_app(apps.routes, () => {
     expect run_command(split_routes).exit_code == 0
     expect run_command("run out trailer signup player") == CommandResult {
       stdout: """
@@ -666,7 +654,7 @@ test "a later call fetches what its screen is missing, and no variable is reset"
 const merge_routes = "split app screens -o out --min-chunk 19 --allowance 6"
 
 test "a later call fetches its screen even if a merge has brought in its target" with scenarios {
-  with_routes(() => {
+  with_app(apps.routes, () => {
     expect run_command(merge_routes).exit_code == 0
     expect run_command("run out signup") == CommandResult {
       stdout: """
@@ -701,7 +689,7 @@ test "a later call fetches its screen even if a merge has brought in its target"
 
 test "a later call fetches the first screen that lists its target, and calls only that"
     with scenarios {
-  with_routes(() => {
+  with_app(apps.routes, () => {
     write_file(
       "two.asm",
       "function a\ncall_later c\nfunction b\npush 1\nprint\nfunction c\npush 2\nprint",
@@ -716,7 +704,7 @@ test "a later call fetches the first screen that lists its target, and calls onl
 
 test "a later call fails on a missing or damaged chunk as opening its screen does" with scenarios {
   is_missing = each(true, false)
-  with_routes(() => {
+  with_app(apps.routes, () => {
     expect run_command(split_routes).exit_code == 0
     file = "out/{saved_list().chunks[3].file}"
     if is_missing { remove_file(file) } else { write_file(file, "changed") }
@@ -728,7 +716,7 @@ test "a later call fails on a missing or damaged chunk as opening its screen doe
 }
 
 test "a later call stops if the loading list has lost its entry point" with scenarios {
-  with_routes(() => {
+  with_app(apps.routes, () => {
     expect run_command(split_routes).exit_code == 0
     write_file("out/loading.json", saved_list().encode().replace(`"entries":[8]`, `"entries":[]`))
     expect run_command("run out signup") == CommandResult {
@@ -739,7 +727,7 @@ test "a later call stops if the loading list has lost its entry point" with scen
 }
 
 test "the report and the loading list say where each screen leads" with scenarios {
-  with_routes(() => {
+  with_app(apps.routes, () => {
     expect run_command(split_routes) == CommandResult {
       stdout: """
         The first download is 65 bytes, of 416 in 7 chunks.
@@ -766,7 +754,7 @@ test "the report and the loading list say where each screen leads" with scenario
 }
 
 test "where screens lead comes before the items, with the sizes after merging" with scenarios {
-  with_routes(() => {
+  with_app(apps.routes, () => {
     expect run_command("{merge_routes} --items") == CommandResult {
       stdout: """
         The first download is 65 bytes, of 403 in 6 chunks.
@@ -817,7 +805,7 @@ test "where screens lead comes before the items, with the sizes after merging" w
 }
 
 test "a folder from before there were later links still runs, and is replaced" with scenarios {
-  with_example(() => {
+  with_app(apps.streaming, () => {
     expect run_command(split_example).exit_code == 0
     (files, visit) = (saved_files(), run_command("run out signup player"))
     older = files[loading_list.file_name].replace(`,"leads_to":[]`, "")
@@ -829,23 +817,11 @@ test "a folder from before there were later links still runs, and is replaced" w
   })
 }
 
-const catalog_source: [u8] = embed "../example/catalog.asm"
-const catalog_screens: [u8] = embed "../example/catalog.txt"
-
-// As `with_example`, for the example whose screens take several requests.
-fn with_catalog(scene: fn()) {
-  files = [("app.asm", catalog_source), ("screens", catalog_screens)]
-  scenarios.run(main, autostart: false, files: files, () => {
-    expect run_command("assemble app.asm -o app") == CommandResult {}
-    scene()
-  })
-}
-
 const split_catalog = "split app screens -o out --min-chunk 0"
 
 test "a target that no screen is over adds a line to the report, and changes no file"
     with scenarios {
-  with_catalog(() => {
+  with_app(apps.catalog, () => {
     expect run_command(split_catalog).exit_code == 0
     before = saved_files()
     expect run_command("{split_catalog} --max-requests 4") == CommandResult {
@@ -872,7 +848,7 @@ test "a target that no screen is over adds a line to the report, and changes no 
 }
 
 test "each screen in turn is brought down to the target" with scenarios {
-  with_catalog(() => {
+  with_app(apps.catalog, () => {
     expect run_command("{split_catalog} --max-requests 3") == CommandResult {
       stdout: """
         The first download is 29 bytes, of 448 in 8 chunks.
@@ -914,7 +890,7 @@ test "each screen in turn is brought down to the target" with scenarios {
 }
 
 test "small chunks are merged before the target is met, and the result runs" with scenarios {
-  with_catalog(() => {
+  with_app(apps.catalog, () => {
     expect run_command("split app screens -o out --min-chunk 18 --max-requests 2")
       == CommandResult {
         stdout: """
@@ -962,7 +938,7 @@ test "small chunks are merged before the target is met, and the result runs" wit
 }
 
 test "the most requests are reported even when there are none" with scenarios {
-  with_catalog(() => {
+  with_app(apps.catalog, () => {
     write_file("screens", "account: account\nhistory: account\n")
     expect run_command("{split_catalog} --max-requests 1") == CommandResult {
       stdout: """
@@ -980,7 +956,7 @@ test "the most requests are reported even when there are none" with scenarios {
 }
 
 test "the target gives way to the allowance, and missing it isn't an error" with scenarios {
-  with_catalog(() => {
+  with_app(apps.catalog, () => {
     expect run_command(split_catalog).exit_code == 0
     before = saved_files()
     missed = run_command("{split_catalog} --allowance 0 --max-requests 1")
@@ -997,7 +973,7 @@ test "the target gives way to the allowance, and missing it isn't an error" with
 
 test "a target that isn't a whole number from 1 up is a wrong command line" with scenarios {
   target = each("0", "-1", "1.5", "few", "")
-  with_catalog(() => {
+  with_app(apps.catalog, () => {
     wrong = run_command("split app screens -o out --max-requests {target}")
     expect wrong.exit_code == 2 and wrong.stdout == "" and wrong.stderr.contains("max-requests")
     expect saved_files().is_empty()
@@ -1006,83 +982,16 @@ test "a target that isn't a whole number from 1 up is a wrong command line" with
 
 test "the help has the option for requests, and says that it keeps to the allowance"
     with scenarios {
-  with_catalog(() => {
+  with_app(apps.catalog, () => {
     help = run_command("split --help").stdout
     expect help.contains("--max-requests N") and help.contains("within the allowance")
-  })
-}
-
-const tips =
-  List.filled(12, "Type a word or two, and choose an answer from the list below.").join(" ")
-
-const kids_answer = "A child's profile shows only the films that you allow,"
-  + " and needs your code before anything else can be played or bought."
-
-const help_source = """
-  function home
-    ref hello
-    print
-    ref smile
-    print
-    ref escape
-    print
-    ref unknown
-    print
-  text hello "Help"
-  text smile "\\ud83d\\ude00"
-  text escape "\\\\ud83d"
-  text unknown "\\ufffd"
-  function search
-    ref tips
-    print
-    ref t_fees
-    print
-    ref t_cancel
-    print
-    ref t_devices
-    print
-    ref t_offline
-    print
-    ref t_kids
-    print
-  text tips "{tips}"
-  function fees
-    ref t_fees
-    print
-  text t_fees "No fees."
-  function cancel
-    ref t_cancel
-    print
-  text t_cancel "Cancel at any time."
-  function devices
-    ref t_devices
-    print
-  text t_devices "Watch on a phone, a tablet or a television."
-  function offline
-    ref t_offline
-    print
-  text t_offline "Films that you've saved can be watched for thirty days without a connection."
-  function kids
-    ref t_kids
-    print
-  text t_kids "{kids_answer}"
-  """
-
-// As `with_example`, for help pages with a search screen that prints all their answers.
-fn with_help(scene: fn()) {
-  names = ["home", "search", "fees", "cancel", "devices", "offline", "kids"]
-  screens_text = names.map(name => "{name}: {name}\n").join("")
-  files = [("app.asm", help_source.bytes), ("screens", screens_text.bytes)]
-  scenarios.run(main, autostart: false, files: files, () => {
-    expect run_command("assemble app.asm -o app") == CommandResult {}
-    scene()
   })
 }
 
 const split_help = "split app screens -o out --min-chunk 0"
 
 test "the report says how many screens are still over the target, and what to do" with scenarios {
-  with_help(() => {
+  with_app(apps.help_pages, () => {
     expect run_command("{split_help} --max-requests 1 --allowance 0") == CommandResult {
       stdout: """
         The first download is 52 bytes, of 1262 in 12 chunks.
@@ -1144,14 +1053,14 @@ test "the report says how many screens are still over the target, and what to do
         \\ud83d
         \u{fffd}
         [kids: fetched 307 bytes]
-        {kids_answer}
+        {apps.kids_answer}
         [search: fetched 779 bytes]
-        {tips}
+        {apps.tips}
         No fees.
         Cancel at any time.
         Watch on a phone, a tablet or a television.
         Films that you've saved can be watched for thirty days without a connection.
-        {kids_answer}
+        {apps.kids_answer}
 
         """,
     }
@@ -1160,7 +1069,7 @@ test "the report says how many screens are still over the target, and what to do
 
 test "the report has that line just when a screen on the loading list is over" with scenarios {
   (target, allowance) = (each(1..=7), each(0, 30, 60, 200, 4096))
-  with_help(() => {
+  with_app(apps.help_pages, () => {
     result = run_command("{split_help} --max-requests {target} --allowance {allowance}")
     screens = saved_list().screens
     expect result.exit_code == 0 and screens.all(screen => screen.unused_bytes <= allowance)
