@@ -6,6 +6,7 @@
 //   split_files.tests   which folders a split may replace
 //   folder.tests        saving, through failures, kills and other programs' writes
 //   loader.tests        `run`
+//   shop.tests          one app, through every command
 import json
 import server/scenarios { CommandResult, main_host, read_file_bytes, run_command, write_file }
 import ./apps { App }
@@ -93,5 +94,18 @@ test "a later link has to name an entry point, unless no screen reaches it" with
     write_file("more", apps.routes.screens + "offer: old_offer")
     expect run_command("split app more -o out")
       == refusal("app: old_offer has a later link to old_page, which isn't an entry point")
+  })
+}
+
+test "a size or a number of steps may be as large as 2^56, and no larger" with scenarios {
+  command = each(
+    "split app screens -o out --allowance",
+    "split app screens -o out --min-chunk",
+    "run out signup --max-steps",
+  )
+  with_app(apps.streaming, () => {
+    expect run_command(split_example).exit_code == 0
+    expect run_command("{command} {1 << 56}").exit_code == 0
+    expect run_command("{command} {(1 << 56) + 1}").exit_code == 2
   })
 }
