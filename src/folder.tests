@@ -95,62 +95,75 @@ fn has_hidden_files() -> Bool {
 // More than the file operations of `split_small`.
 const last_pause = 240
 
-test "a file that's put in the folder while it still has the old split is kept" with scenarios {
-  set_time_limit(120s)
-  operation = each(1..=200)
-  with_app(apps.streaming, () => {
-    expect run_command("split app screens -o out").exit_code == 0
-    earlier = saved_list()
-    (result, was_added) = sim.pause_at_file_operation(
-      operation,
-      1m,
-      () => run_command(split_example),
-      _ => {
-        if saved_list() != earlier { return false }
-        write_file("out/notes", "mine")
-        true
-      },
-    )
-
-    // The pauses go from before the first chunk to after the folder is replaced.
-    if operation is 1 | 200 { expect (was_added == true) == (operation == 1) }
-    if was_added == true {
-      expect read_file_bytes("out/notes") == "mine".bytes and saved_list() == earlier
-      expect result == refusal("out: won't replace a folder that holds notes")
-    }
-  })
+// Has another program save `name` in the folder, just before one of the command's file operations.
+// Returns the command's result, and the files that the other program found, unless it was too late.
+fn save_during(command: Str, operation: Size, name: Str) -> (CommandResult, Files?) {
+  sim.pause_at_file_operation(
+    operation,
+    1m,
+    () => run_command(command),
+    _ => {
+      found = saved_files()
+      write_file("out/{name}", "mine")
+      found
+    },
+  )
 }
+
+// The file joins the split that it found. If that's the older one, the command is refused.
+fn expect_kept(name: Str, found: Files, result: CommandResult, older: Files, newer: Files) {
+  expect saved_files() == with_file(found, name, "mine")
+  if found == older {
+    expect result == refusal("out: won't replace a folder that holds {name.cut('/').0}")
+  } else {
+    expect found == newer and result.exit_code == 0
+  }
+}
+
+// Where another program saves its file.
+type Arrival = new_file | in_new_folder | over_the_list | over_a_chunk
 
 test "whatever is saved in the folder, at any moment of a split, is kept" with scenarios {
   set_time_limit(300s)
-  (kind, has_swaps, operation) = (each(0..4), each(true, false), each(1..=last_pause))
+  (arrival, has_swaps, operation) = (each(Arrival.all), each(true, false), each(1..=last_pause))
   with_app(apps.streaming, () => {
     (older, newer) = two_splits(has_swaps)
-    name: Text =
-      ["notes", "drafts/notes", loading_list.file_name, saved_list().chunks[0].file][kind]
-    (result, seen) = sim.pause_at_file_operation(
-      operation,
-      1m,
-      () => run_command(split_small),
-      _ => {
-        files = saved_files()
-        write_file("out/{name}", "mine")
-        files
-      },
-    )
+    name: Text = match arrival {
+      :new_file => "notes"
+      :in_new_folder => "drafts/notes"
+      :over_the_list => loading_list.file_name
+      :over_a_chunk => saved_list().chunks[0].file
+    }
 
+    (result, seen) = save_during(split_small, operation, name)
+    if operation == 1 { expect seen == older }
     if operation == last_pause { expect seen is none }
-    files = seen else return
+    found = seen else return
     expect saved_files().get(name) == "mine".bytes and not has_hidden_files()
 
     // On a disk that can't swap, the folder is missing for a moment, and the save made a new one.
-    if files.is_empty() and not has_swaps { return }
-    expect saved_files() == with_file(files, name, "mine")
-    if files == older {
-      expect result == refusal("out: won't replace a folder that holds {name.cut('/').0}")
-    } else {
-      expect files == newer and result.exit_code == 0
-    }
+    if found.is_empty() and not has_swaps { return }
+    expect_kept(name, found, result, older, newer)
+  })
+}
+
+// The two small splits have no chunk in common, though real ones usually do.
+test "a file that's saved during a larger split, which keeps an old chunk, is kept too"
+    with scenarios {
+  set_time_limit(120s)
+  operation = each(1..=200)
+  with_app(apps.streaming, () => {
+    expect run_command(split_example).exit_code == 0
+    newer = saved_files()
+    expect run_command("split app screens -o out").exit_code == 0
+    older = saved_files()
+    expect newer.has(saved_list().chunks[0].file)
+
+    // The pauses go from before the first chunk to after the folder is replaced.
+    (result, seen) = save_during(split_example, operation, "notes")
+    if operation == 1 { expect seen == older }
+    if operation == 200 { expect seen != older }
+    if seen is some(found) { expect_kept("notes", found, result, older, newer) }
   })
 }
 
@@ -158,17 +171,7 @@ test "a folder that someone makes during the first split is kept" with scenarios
   operation = each(1..=last_pause)
   with_app(apps.streaming, () => {
     write_file("after", "signup: signup")
-    (result, seen) = sim.pause_at_file_operation(
-      operation,
-      1m,
-      () => run_command(split_small),
-      _ => {
-        files = saved_files()
-        write_file("out/notes", "mine")
-        files
-      },
-    )
-
+    (result, seen) = save_during(split_small, operation, "notes")
     files = seen else return
     expect saved_files() == with_file(files, "notes", "mine") and not has_hidden_files()
     if files.is_empty() {
