@@ -1,16 +1,15 @@
-import ./assembler
-import ./binary
+import ./inputs { Inputs }
 
 // `shop` calls `pay`, which refers to `cart`. Each of the four items is a group and a chunk.
 fn accepts(needed_by: [List<Size>], shop_loads: [Size]) -> Bool {
-  file = assembler.assemble(
-    "function home\nfunction shop\ncall pay\nfunction pay\nref cart\nvariable cart"
+  app = Inputs.of_text(
+    "function home\nfunction shop\ncall pay\nfunction pay\nref cart\nvariable cart",
+    "home: home\nshop: shop",
   )
-  program = binary.decode_module(file)
   groups = needed_by.map(set => grouping.Group { screens: BitSet.of(set), bytes: 1 })
   is_covered(
-    program.links,
-    screens.parse("home: home\nshop: shop", program),
+    app.program().links,
+    app.screens,
     Grouping { groups, of_item: [0, 1, 2, 3] },
     [0, 1, 2, 3],
     [BitSet.of([0]), BitSet.of(shop_loads)],

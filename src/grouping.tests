@@ -1,10 +1,9 @@
-import ./assembler
+import ./inputs { Inputs }
 import ./samples
 
 fn grouping_of(assembly: Str, screens_file: Str) -> Grouping {
-  file = assembler.assemble(assembly)
-  program = binary.decode_module(file)
-  group_items(program, screens.parse(screens_file, program))
+  app = Inputs.of_text(assembly, screens_file)
+  group_items(app.program(), app.screens)
 }
 
 fn Grouping.screens_of(self, item: Size) -> List<Size> { @groups[@of_item[item]].screens.list() }

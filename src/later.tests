@@ -1,13 +1,11 @@
 import random
-import ./assembler
-import ./binary
+import ./inputs { Inputs }
 import ./samples { Sketch }
 import ./splitter { Output }
 
 fn split(sketch: Sketch, min_bytes: Size, allowance: Size) -> Output {
-  file = assembler.assemble(sketch.assembly())
-  program = binary.decode_module(file)
-  splitter.split(program, screens.parse(sketch.screens_file(), program), min_bytes, allowance)
+  app = Inputs.of_sketch(sketch)
+  splitter.split(app.program(), app.screens, min_bytes, allowance)
 }
 
 test "a split is refused for just the first stray link, by a plain search" (seed: Int) {

@@ -1,9 +1,9 @@
 import ./assembler
 import ./binary { Module }
+import ./inputs { Inputs }
 import ./linker
 import ./plan
 import ./samples
-import ./screens
 
 fn whole(program: Module) -> Machine {
   var machine = Machine.new()
@@ -133,9 +133,8 @@ test "a visit to the chunks prints just what the whole module would" (
   visits: [u8; 5],
 ) {
   sketch = samples.sketch(seed)
-  file = assembler.assemble(sketch.assembly())
-  program = binary.decode_module(file)
-  wanted = screens.parse(sketch.screens_file(), program)
+  app = Inputs.of_sketch(sketch)
+  (program, wanted) = (app.program(), app.screens)
   layout = plan.make(program, wanted, min_bytes, allowance)
   linked = linker.link(program, layout.chunks)
 

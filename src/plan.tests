@@ -1,7 +1,7 @@
-import ./assembler
+import ./inputs { Inputs }
 import ./samples
 
-const shop = assembler.assemble("""
+const shop = """
   function unused
     call pay
   function pay
@@ -11,16 +11,11 @@ const shop = assembler.assemble("""
   function help
     call pay
   function home
-  """)
+  """
 
 fn shop_plan(min_chunk_bytes: Size, allowance: Size) -> Plan {
-  program = binary.decode_module(shop)
-  make(
-    program,
-    screens.parse("home: home\nshop: shop\nhelp: help", program),
-    min_chunk_bytes,
-    allowance,
-  )
+  app = Inputs.of_text(shop, "home: home\nshop: shop\nhelp: help")
+  make(app.program(), app.screens, min_chunk_bytes, allowance)
 }
 
 test "the first download comes first, and what nobody needs comes last" {
@@ -41,10 +36,9 @@ test "the minimum size counts the chunk's header" {
 test "plans follow the rules, by a plain search" (seed: Int, min_bytes: u8, allowance: u8) {
   max_requests: requests.Target? = each(none, 1, 3)
   sketch = samples.sketch(seed)
-  file = assembler.assemble(sketch.assembly())
-  program = binary.decode_module(file)
-  plan =
-    make(program, screens.parse(sketch.screens_file(), program), min_bytes, allowance, max_requests)
+  app = Inputs.of_sketch(sketch)
+  program = app.program()
+  plan = make(program, app.screens, min_bytes, allowance, max_requests)
 
   expect plan.chunks.flat_map(chunk => chunk).sorted()
     == List.filled_by(sketch.nodes.size, id => u32(id))

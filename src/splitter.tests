@@ -1,9 +1,9 @@
 import cursor
 import leb128
 import random
-import ./assembler
 import ./binary { Chunk }
 import ./bytecode { Kind, Op, Width }
+import ./inputs { Inputs }
 import ./machine { Machine }
 import ./samples
 
@@ -49,7 +49,7 @@ fn Output.visit(self, visits: [Size]) -> List<Text> {
 }
 
 test "a screen can call a function that only an earlier screen reaches, and left in a variable" {
-  file = assembler.assemble("""
+  assembly = """
     function home
     function choose
       ref handler
@@ -66,10 +66,9 @@ test "a screen can call a function that only an earlier screen reaches, and left
       ref greeting
       print
     text greeting "hello"
-    """)
-  program = binary.decode_module(file)
-  wanted = screens.parse("home: home\nchoose: choose\nconfirm: confirm", program)
-  output = split(program, wanted, 0, 0)
+    """
+  app = Inputs.of_text(assembly, "home: home\nchoose: choose\nconfirm: confirm")
+  output = split(app.program(), app.screens, 0, 0)
   expect output.chunks == [[0], [3], [1, 4, 5], [2]]
   expect output.visit([2]) == [] and output.visit([1, 2]) == ["hello"]
 }
@@ -136,9 +135,8 @@ fn random_module(seed: Int, width: Width, item_count: Size) -> List<u8> {
 test "at every width, any module's chunks load, and do what it does" (seed: Int, allowance: u8) {
   // With 256 items, the last id only just fits in one byte.
   for (width, item_count) in [(1, 12), (1, 256), (2, 12), (3, 12), (4, 12)] {
-    file = random_module(seed, width, item_count)
-    program = binary.decode_module(file)
-    wanted = screens.parse("a: n0\nb: n1\nc: n2 n1", program)
+    app = Inputs.of_file(random_module(seed, width, item_count), "a: n0\nb: n1\nc: n2 n1")
+    (program, wanted) = (app.program(), app.screens)
     output = split(program, wanted, 60, allowance)
     for chunk, bytes in output.linked.files {
       expect binary.decode_chunk(bytes).items.size == output.chunks[chunk].size
@@ -160,10 +158,8 @@ test "a target adds no request, and changes nothing that's printed, or any file 
   min_bytes: u8,
   allowance: u8,
 ) {
-  sketch = samples.sketch(seed)
-  file = assembler.assemble(sketch.assembly())
-  program = binary.decode_module(file)
-  wanted = screens.parse(sketch.screens_file(), program)
+  app = Inputs.of_sketch(samples.sketch(seed))
+  (program, wanted) = (app.program(), app.screens)
 
   // A larger minimum would leave little for the target to merge.
   min_chunk = min_bytes / 8
@@ -175,13 +171,13 @@ test "a target adds no request, and changes nothing that's printed, or any file 
   var rng = random.new(seed)
   target = 1 + rng.below(max(most - 1, 1))
   visits = List.filled_by(4, _ => Size(rng.below(wanted.size)))
-  for room in [Size(allowance), file.size] {
+  for room in [Size(allowance), app.file.size] {
     output = split(program, wanted, min_chunk, room, target)
     before = split(program, wanted, min_chunk, room)
     expect output.visit(visits) == before.visit(visits)
     for at, screen in output.list.screens {
       expect screen.chunks.size <= before.list.screens[at].chunks.size
-      if room == file.size { expect screen.chunks.size - 1 <= target }
+      if room == app.file.size { expect screen.chunks.size - 1 <= target }
     }
   }
 }
