@@ -1,3 +1,4 @@
+import ./grouping { group }
 import ./inputs { Inputs }
 
 // `shop` calls `pay`, which refers to `cart`. Each of the four items is a group and a chunk.
@@ -6,7 +7,7 @@ fn accepts(needed_by: [List<Size>], shop_loads: [Size]) -> Bool {
     "function home\nfunction shop\ncall pay\nfunction pay\nref cart\nvariable cart",
     "home: home\nshop: shop",
   )
-  groups = needed_by.map(set => grouping.Group { screens: BitSet.of(set), bytes: 1 })
+  groups = needed_by.map(set => group(set, 1))
   is_covered(
     app.program().links,
     app.screens,

@@ -1,4 +1,4 @@
-fn group(screens: [Size], bytes: Size) -> Group { Group { screens: BitSet.of(screens), bytes } }
+import ./grouping { group }
 
 test "a screen gains the group that it didn't need, and nothing if it needed both or neither" {
   groups = [group([1, 2], 10), group([2, 3], 7)]

@@ -5,28 +5,43 @@ import ./linker
 import ./plan
 import ./samples
 
-fn whole(program: Module) -> Machine {
+// Loads a module that hasn't been split.
+pub fn whole(program: Module) -> Machine {
   var machine = Machine.new()
   machine.load(Chunk { width: program.width, first_id: 0, items: program.items })
   machine
 }
 
 // Returns what a function prints, and then why it stopped, if it didn't finish.
-fn Machine.transcript(
-  edit self,
+pub fn transcript(
+  edit device: Machine,
   entry: Int,
   max_steps: Size,
   fetch: fn(edit Machine, Int) -> Text?,
 ) -> List<Text> {
   var lines = List<Text>()
-  @run(entry, max_steps, line => lines.push(line.utf8_lossy()), fetch) catch trap {
+  device.run(entry, max_steps, line => lines.push(line.utf8_lossy()), fetch) catch trap {
     lines.push(trap.name)
   }
 
   lines
 }
 
-fn fetch_nothing(edit _machine: Machine, _target: Int) -> Text? { none }
+pub fn fetch_nothing(edit _machine: Machine, _target: Int) -> Text? { none }
+
+// Loads those of the chunks that haven't been fetched yet.
+pub fn fetch_chunks(
+  edit device: Machine,
+  files: [List<u8>],
+  chunks: [Size],
+  edit fetched: Set<Size>,
+) {
+  for chunk in chunks {
+    if fetched.add(chunk) {
+      device.load(binary.decode_chunk(files[chunk])) catch _ { panic("a chunk doesn't load") }
+    }
+  }
+}
 
 // Loads a function whose instructions are separated by commas.
 fn machine_with(code: Str) -> Machine {
@@ -45,13 +60,13 @@ fn machine_with(code: Str) -> Machine {
 
 fn output(code: Str, max_steps: Size = 100) -> Text {
   var machine = machine_with(code)
-  machine.transcript(0, max_steps, fetch_nothing).join(" ")
+  transcript(edit machine, 0, max_steps, fetch_nothing).join(" ")
 }
 
 // Returns the functions that the machine asks to have fetched.
 fn fetches(code: Str, max_steps: Size = 100) -> List<Int> {
   var machine = machine_with(code), targets = List<Int>()
-  _ = machine.transcript(0, max_steps, (edit _, target) => {
+  _ = transcript(edit machine, 0, max_steps, (edit _, target) => {
     targets.push(target)
     none
   })
@@ -112,18 +127,10 @@ test "an import only has to be loaded when it's used" {
   linked = linker.link(binary.decode_module(file), [[0], [1]])
   var machine = Machine.new()
   machine.load(binary.decode_chunk(linked.files[0]))
-  expect machine.transcript(0, 100, fetch_nothing) == ["1", "not_loaded"]
+  expect transcript(edit machine, 0, 100, fetch_nothing) == ["1", "not_loaded"]
   machine.load(binary.decode_chunk(linked.files[1]))
-  expect machine.transcript(0, 100, fetch_nothing) == ["1"]
+  expect transcript(edit machine, 0, 100, fetch_nothing) == ["1"]
   expect machine.load(binary.decode_chunk(linked.files[1])) fails Trap.loaded_twice
-}
-
-fn Machine.fetch(edit self, files: [List<u8>], chunks: [Size], edit fetched: Set<Size>) {
-  for chunk in chunks {
-    if fetched.add(chunk) {
-      @load(binary.decode_chunk(files[chunk])) catch _ { panic("a chunk doesn't load") }
-    }
-  }
 }
 
 test "a visit to the chunks prints just what the whole module would" (
@@ -141,15 +148,15 @@ test "a visit to the chunks prints just what the whole module would" (
   var original = whole(program), split = Machine.new(), fetched = Set<Size>()
   for visit in visits {
     screen = Int(visit) % wanted.size
-    split.fetch(linked.files, layout.loads[screen].list(), edit fetched)
+    fetch_chunks(edit split, linked.files, layout.loads[screen].list(), edit fetched)
     for entry in wanted[screen].entries {
-      printed = split.transcript(linked.new_id[entry], 2000, (edit running, target) => {
+      printed = transcript(edit split, linked.new_id[entry], 2000, (edit running, target) => {
         next = sketch.screen_of(linked.new_id.find(u32(target)) else panic("it's an item"))
-        running.fetch(linked.files, layout.loads[next].list(), edit fetched)
+        fetch_chunks(edit running, linked.files, layout.loads[next].list(), edit fetched)
         none
       })
 
-      expect printed == original.transcript(entry, 2000, fetch_nothing)
+      expect printed == transcript(edit original, entry, 2000, fetch_nothing)
     }
   }
 }

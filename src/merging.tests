@@ -1,7 +1,6 @@
 import bitset { BitSet }
 import random
-
-fn group(screens: [Size], bytes: Size) -> Group { Group { screens: BitSet.of(screens), bytes } }
+import ./grouping { group }
 
 fn hosts(groups: [Group], allowance: Size) -> List<u32> {
   merge_small(groups, 5, Limits { min_bytes: 100, allowance }).hosts()

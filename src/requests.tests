@@ -1,8 +1,5 @@
-import bitset { BitSet }
 import random
-import ./grouping { Group }
-
-fn group(screens: [Size], bytes: Size) -> Group { Group { screens: BitSet.of(screens), bytes } }
+import ./grouping { Group, group }
 
 fn hosts(groups: [Group], target: Target, allowance: Size, screen_count: Size = 6) -> List<u32> {
   var book = Ledger.new(groups, screen_count, allowance)

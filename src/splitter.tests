@@ -1,48 +1,26 @@
 import cursor
 import leb128
 import random
-import ./binary { Chunk }
 import ./bytecode { Kind, Op, Width }
 import ./inputs { Inputs }
-import ./machine { Machine }
+import ./machine { Machine, fetch_chunks, fetch_nothing, transcript }
 import ./samples
 
-// Returns what the entry points print, and why each stopped if it didn't finish.
-fn transcript(
-  edit device: Machine,
-  entries: [ItemId],
-  fetch: fn(edit Machine, Int) -> Text?,
-) -> List<Text> {
-  var lines = List<Text>()
-  for entry in entries {
-    device.run(entry, 500, line => lines.push(line.utf8_lossy()), fetch) catch trap {
-      lines.push(trap.name)
-    }
-  }
-
-  lines
-}
-
-fn Output.fetch(self, edit device: Machine, edit fetched: Set<Size>, screen: Size) {
-  for chunk in @list.screens[screen].chunks {
-    if fetched.add(chunk) {
-      device.load(binary.decode_chunk(@linked.files[chunk])) catch _ {
-        panic("a chunk doesn't load")
-      }
-    }
-  }
-}
+const max_steps = 500
 
 // Opens screens in turn, from the loading list alone, and returns what they print.
 fn Output.visit(self, visits: [Size]) -> List<Text> {
   var device = Machine.new(), fetched = Set<Size>(), lines = List<Text>()
   for screen in visits {
-    @fetch(edit device, edit fetched, screen)
-    lines.append(transcript(edit device, @list.screens[screen].entries, (edit running, target) => {
-      next = @list.screens.find_where(listed => listed.entries.has(u32(target)))
-      @fetch(edit running, edit fetched, next else panic("it's an entry point"))
-      none
-    }))
+    fetch_chunks(edit device, @linked.files, @list.screens[screen].chunks, edit fetched)
+    for entry in @list.screens[screen].entries {
+      lines.append(transcript(edit device, entry, max_steps, (edit running, target) => {
+        next = @list.screens.first_where(listed => listed.entries.has(u32(target)))
+          else panic("it's an entry point")
+        fetch_chunks(edit running, @linked.files, next.chunks, edit fetched)
+        none
+      }))
+    }
   }
 
   lines
@@ -142,11 +120,12 @@ test "at every width, any module's chunks load, and do what it does" (seed: Int,
       expect binary.decode_chunk(bytes).items.size == output.chunks[chunk].size
     }
 
-    var whole = Machine.new(), expected = List<Text>()
-    whole.load(Chunk { width, first_id: 0, items: program.items })
+    var whole = machine.whole(program), expected = List<Text>()
     visits: List<Size> = [2, 0, 1]
     for screen in visits {
-      expected.append(transcript(edit whole, wanted[screen].entries, (edit _, _) => none))
+      for entry in wanted[screen].entries {
+        expected.append(transcript(edit whole, entry, max_steps, fetch_nothing))
+      }
     }
 
     expect output.visit(visits) == expected
