@@ -12,6 +12,7 @@ import ./loader { Loader }
 import ./loading_list { Goal }
 import ./requests
 import ./screens
+import ./split_files
 import ./splitter
 
 // Divides a bytecode module into a small first download and chunks that load with later screens.
@@ -102,7 +103,8 @@ fn split(module_file: cli.File, screens_file: cli.File, options: Split) {
 
   folder.save(out, output.list, output.linked.files) catch failure {
     match failure {
-      folder.Occupied(e) => fail refused(options.out, "won't replace a folder that holds {e.name}")
+      split_files.Occupied(e) =>
+        fail refused(options.out, "won't replace a folder that holds {e.name}")
       folder.Stranded(e) => fail refused(
         options.out,
         "a file that arrived during a split is beside it, at {e.path}. Move it away",

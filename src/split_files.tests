@@ -2,7 +2,6 @@
 import random
 import server/scenarios { CommandResult, read_file_bytes, remove_file, run_command, write_file }
 import ./apps
-import ./loading_list
 import ./main { Files, refusal, saved_files, saved_list, split_example, with_app }
 
 test "a folder that holds someone else's file, or an input, isn't replaced" with scenarios {
