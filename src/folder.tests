@@ -1,5 +1,6 @@
 // Saving the output folder, through failures, kills and other programs' writes.
 import file_details
+import io
 import sim
 import server/scenarios {
   CommandResult, check_all_or_nothing, check_concurrent, main_host, read_file_bytes, remove_file,

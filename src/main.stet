@@ -14,6 +14,7 @@ import ./requests
 import ./screens
 import ./split_files
 import ./splitter
+import ./staging
 
 // Divides a bytecode module into a small first download and chunks that load with later screens.
 data Options { command: Command }
@@ -105,7 +106,7 @@ fn split(module_file: cli.File, screens_file: cli.File, options: Split) {
     match failure {
       split_files.Occupied(e) =>
         fail refused(options.out, "won't replace a folder that holds {e.name}")
-      folder.Stranded(e) => fail refused(
+      staging.Stranded(e) => fail refused(
         options.out,
         "a file that arrived during a split is beside it, at {e.path}. Move it away",
       )
