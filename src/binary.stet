@@ -34,7 +34,7 @@ pub type Module {
   claim is_complete(@items, @width, @links)
 
   // Those are the only ways in which the code can name an item.
-  claim every item in @items { is_sound(item.code(), @width, @items.size, false) }
+  claim every item in @items { is_sound(item.code(), @width, @items.size, is_chunk: false) }
   claim @items.size <= bytecode.capacity(@width)
 
 // Whether the item's kind and body are those in its record.
@@ -109,12 +109,12 @@ pub spec fn are_links_of(code: [u8], width: Width, links: [Link], end: Int) -> B
 
 // Whether every instruction is whole, every link is to an item that exists, and every jump lands on
 // an instruction or at the end.
-pub spec fn is_sound(code: [u8], width: Width, item_count: Int, allows_imports: Bool) -> Bool {
+pub spec fn is_sound(code: [u8], width: Width, item_count: Int, is_chunk: Bool) -> Bool {
   opaque
 
   every at in 0..code.size {
     if is_start(code, at, width) {
-      is_allowed(code, at, width, item_count, allows_imports)
+      is_allowed(code, at, width, item_count, is_chunk)
         and if op_at(code, at) is some(:jump | :jump_if_zero) {
           destination = argument_at(code, at, width)
           destination == code.size or is_start(code, destination, width)
@@ -123,17 +123,12 @@ pub spec fn is_sound(code: [u8], width: Width, item_count: Int, allows_imports: 
   }
 }
 
-pub spec fn is_allowed(
-  code: [u8],
-  at: Int,
-  width: Width,
-  item_count: Int,
-  allows_imports: Bool,
-) -> Bool {
+// Only a chunk may name an item outside itself, by an import or a later link.
+pub spec fn is_allowed(code: [u8], at: Int, width: Width, item_count: Int, is_chunk: Bool) -> Bool {
   plain.is_whole(code, at, width) and match op_at(code, at) {
     some(:call | :ref) => argument_at(code, at, width) < item_count
-    some(:call_import | :ref_import) => allows_imports
-    some(:call_later | :ref_later) => allows_imports or argument_at(code, at, width) < item_count
+    some(:call_import | :ref_import) => is_chunk
+    some(:call_later | :ref_later) => is_chunk or argument_at(code, at, width) < item_count
     else => true
   }
 }
@@ -199,14 +194,11 @@ pub fn decode_module(file: [u8]) -> Module fails Damaged {
   var input = cursor.new(file)
   {
     (width, item_count) = read_header(edit input, module_magic)
-    var checker = Checker { width, item_count, allows_imports: false }
+    var checker = Checker { width, item_count, is_chunk: false }
     items = read_items(edit input, edit checker)
     var names = List<Str>()
     for _ in 0..item_count { names.push(read_name(edit input)) }
-    if not input.is_at_end() {
-      fail Damaged { fault: :trailing_bytes, offset: input.position() }
-    }
-
+    expect_end(input)
     Module { width, items, names, links: take checker.links }
   } catch cursor.Error(e) {
     fail damage_of(e)
@@ -225,7 +217,7 @@ pub fn decode_chunk(file: [u8]) -> Chunk fails Damaged {
   {
     (width, item_count) = read_header(edit input, chunk_magic)
     first_id = input.le32()
-    var checker = Checker { width, item_count, allows_imports: true }
+    var checker = Checker { width, item_count, is_chunk: true }
     items = read_items(edit input, edit checker)
     expect_end(input)
     proof records.read_back(records_of(items))
@@ -318,7 +310,7 @@ fn read_name(edit input: cursor.Cursor) -> Str {
 type Checker {
   width: Width,
   item_count: u32,
-  allows_imports: Bool,
+  is_chunk: Bool,
   links: Links = Links { starts: [0], all: [] },
   sites: List<u32> = [],         // where each instruction of the current body starts
   jumps: List<(u32, Int)> = [],  // the site and the destination of each of its jumps
@@ -329,7 +321,7 @@ data BadBody { fault: Fault, site: u32 }
 spec fn Checker.has_checked(self, items: [Item]) -> Bool {
   is_table_of(items, @width, @links)
     and @links.starts.last() == @links.all.size
-    and every item in items { is_sound(item.code(), @width, @item_count, @allows_imports) }
+    and every item in items { is_sound(item.code(), @width, @item_count, @is_chunk) }
 }
 
 // Whether `after` is `before` and then the links of this code.
@@ -345,7 +337,7 @@ fn Checker.check(edit self, kind: Kind, body: [u8]) fails BadBody {
     code = if kind is :text { body[..0] } else { body }
     @links.starts == old @links.starts + [@links.all.size]
       and adds_links(old @links.all, @links.all, code, @width, code.size)
-      and is_sound(code, @width, @item_count, @allows_imports)
+      and is_sound(code, @width, @item_count, @is_chunk)
   }
 
   if kind is not :text { @check_instructions(kind, body) }
@@ -358,7 +350,7 @@ fn Checker.check_instructions(edit self, kind: Kind, body: [u8]) fails BadBody {
     adds_links(old @links.all, @links.all, body, @width, body.size)
   }
 
-  claim if succeeds { is_sound(body, @width, @item_count, @allows_imports) }
+  claim if succeeds { is_sound(body, @width, @item_count, @is_chunk) }
 
   @sites.clear()
   @jumps.clear()
@@ -371,7 +363,7 @@ fn Checker.check_instructions(edit self, kind: Kind, body: [u8]) fails BadBody {
     invariant every site in @sites { is_start(body, site, @width) }
     invariant every site in 0..at {
       if is_start(body, site, @width) {
-        is_allowed(body, site, @width, @item_count, @allows_imports)
+        is_allowed(body, site, @width, @item_count, @is_chunk)
           and if op_at(body, site) is some(:jump | :jump_if_zero) {
             any jump in @jumps { jump.1 == argument_at(body, site, @width) }
           }
@@ -386,16 +378,12 @@ fn Checker.check_instructions(edit self, kind: Kind, body: [u8]) fails BadBody {
       :local | :later => {
         // In a chunk, a later link may name an item of any other, as an import does.
         is_later = next.op.operand is :later
-        id_count = if is_later and @allows_imports {
-          bytecode.capacity(@width)
-        } else {
-          Int(@item_count)
-        }
+        id_count = if is_later and @is_chunk { bytecode.capacity(@width) } else { Int(@item_count) }
 
         if not 0 <= next.argument < id_count { fail BadBody { fault: :bad_link, site } }
         @links.all.push(Link { site, target: u32(next.argument), is_later })
       }
-      :foreign => if not @allows_imports { fail BadBody { fault: :import_in_module, site } }
+      :foreign => if not @is_chunk { fail BadBody { fault: :import_in_module, site } }
       :offset => @jumps.push((site, next.argument))
       :nothing | :number => {}
     }

@@ -1,9 +1,9 @@
 // Writes each chunk's bytes, and turns every link that leaves a chunk into an import.
 //
-// The items are numbered again, so that each chunk provides one run of ids. An import is then just
-// an id, of the same width as the link that it replaces, and a chunk needs no table of imports or
-// exports. The loader binds an import when it's used, so a merged chunk can hold code whose imports
-// the current screen never loads. A later link always holds its target's new id.
+// The items are numbered again, so that each chunk provides one range of ids. An import is then
+// just an id, of the same width as the link that it replaces, and a chunk needs no table of imports
+// or exports. The loader binds an import when it's used, so a merged chunk can hold code whose
+// imports the current screen never loads. A later link always holds its target's new id.
 part proofs/linker
 
 import ./binary { Item, Module }
@@ -102,7 +102,7 @@ fn number(chunks: [List<ItemId>], item_count: Size) -> (List<ItemId>, List<ItemI
 }
 
 // The ids that a chunk provides.
-data Run { first_id: ItemId, count: Size }
+data IdRange { first_id: ItemId, count: Size }
 
 fn encode_chunk(
   program: Module,
@@ -118,18 +118,18 @@ fn encode_chunk(
 
   var file = binary.chunk_header(program.width, u32(members.size), first_id)
   file.reserve(members.sum(id => program.items[id].record.size))
-  run = Run { first_id, count: members.size }
+  ids = IdRange { first_id, count: members.size }
   spec var written = List<List<u8>>()
   for slot, id in members {
     invariant binary.has_header(file, program.width, members.size, first_id)
     invariant file[binary.chunk_header_size..] == records.joined(written) and written.size == slot
     invariant every done, record in written {
       members[done] < program.items.size
-        and is_moved(program.items[members[done]], record, program.width, new_id, run)
+        and is_moved(program.items[members[done]], record, program.width, new_id, ids)
     }
 
     spec start = file.size
-    put_item(edit file, program, id, new_id, run)
+    put_item(edit file, program, id, new_id, ids)
     spec written = written + [file[start..]]
   }
 
@@ -137,13 +137,19 @@ fn encode_chunk(
   file
 }
 
-inline fn put_item(edit file: List<u8>, program: Module, id: ItemId, new_id: [ItemId], run: Run) {
+inline fn put_item(
+  edit file: List<u8>,
+  program: Module,
+  id: ItemId,
+  new_id: [ItemId],
+  ids: IdRange,
+) {
   require id < program.items.size
   proved require new_id.size == program.items.size and every other in new_id { other < new_id.size }
   claim file.size == old file.size + program.items[id].record.size
     and file[..old file.size] == old file
   claim records.is_record(file[old file.size..])
-  claim is_moved(program.items[id], file[old file.size..], program.width, new_id, run)
+  claim is_moved(program.items[id], file[old file.size..], program.width, new_id, ids)
 
   item = program.items[id]
   file.extend(item.record)
@@ -154,7 +160,7 @@ inline fn put_item(edit file: List<u8>, program: Module, id: ItemId, new_id: [It
       program.links.of(id),
       program.width,
       new_id,
-      run,
+      ids,
     )
   }
 
@@ -173,14 +179,14 @@ pub spec fn holds(
 
   if not binary.has_header(file, program.width, members.size, first_id) { return false }
   found = records.all_in(file[binary.chunk_header_size..])
-  run = Run { first_id: u32(first_id), count: u32(members.size) }
+  ids = IdRange { first_id: u32(first_id), count: u32(members.size) }
   found.size == members.size and every slot, id in members {
-    id < program.items.size and is_moved(program.items[id], found[slot], program.width, new_id, run)
+    id < program.items.size and is_moved(program.items[id], found[slot], program.width, new_id, ids)
   }
 }
 
 // Whether the record is the item's, apart from its links.
-spec fn is_moved(item: Item, record: [u8], width: Width, new_id: [ItemId], run: Run) -> Bool {
+spec fn is_moved(item: Item, record: [u8], width: Width, new_id: [ItemId], ids: IdRange) -> Bool {
   opaque
 
   body = records.body_of(record)
@@ -189,19 +195,25 @@ spec fn is_moved(item: Item, record: [u8], width: Width, new_id: [ItemId], run: 
     and if item.kind is :text {
       body == item.body
     } else {
-      is_relinked(item.body, body, width, new_id, run)
+      is_relinked(item.body, body, width, new_id, ids)
     }
 }
 
 // Whether the new code has the same instructions as the old, in the same places, and each call or
 // reference is to the same item by its new id.
-spec fn is_relinked(before: [u8], after: [u8], width: Width, new_id: [ItemId], run: Run) -> Bool {
+spec fn is_relinked(
+  before: [u8],
+  after: [u8],
+  width: Width,
+  new_id: [ItemId],
+  ids: IdRange,
+) -> Bool {
   opaque
 
   after.size == before.size and every at in 0..before.size {
     is_start(after, at, width) == is_start(before, at, width)
       and if is_start(before, at, width) {
-        is_whole(after, at, width) and is_same_instruction(before, after, at, width, new_id, run)
+        is_whole(after, at, width) and is_same_instruction(before, after, at, width, new_id, ids)
       }
   }
 }
@@ -212,7 +224,7 @@ spec fn is_same_instruction(
   at: Int,
   width: Width,
   new_id: [ItemId],
-  run: Run,
+  ids: IdRange,
 ) -> Bool {
   (op, argument) = (op_at(before, at), argument_at(before, at, width))
   (new_op, new_argument) = (op_at(after, at), argument_at(after, at, width))
@@ -223,19 +235,19 @@ spec fn is_same_instruction(
   if op is not some(:call | :ref) { return new_op == op and new_argument == argument }
 
   target = new_id.get(argument) else return false
-  if run.first_id <= target < run.first_id + run.count {
-    new_op == op and run.first_id + new_argument == target
+  if ids.first_id <= target < ids.first_id + ids.count {
+    new_op == op and ids.first_id + new_argument == target
   } else {
     new_op == (if op is some(:call) { Op.call_import } else { Op.ref_import })
       and new_argument == target
   }
 }
 
-fn relink(edit code: [u8], links: [Link], width: Width, new_id: [ItemId], run: Run) {
+fn relink(edit code: [u8], links: [Link], width: Width, new_id: [ItemId], ids: IdRange) {
   proved require binary.are_links_of(code, width, links, code.size)
-  proved require binary.is_sound(code, width, new_id.size, false)
+  proved require binary.is_sound(code, width, new_id.size, is_chunk: false)
   proved require every id in new_id { id < bytecode.capacity(width) }
-  claim is_relinked(old code, code, width, new_id, run)
+  claim is_relinked(old code, code, width, new_id, ids)
 
   for done, old_link in links {
     // The links before this one have been rewritten, and no other byte has changed.
@@ -244,13 +256,13 @@ fn relink(edit code: [u8], links: [Link], width: Width, new_id: [ItemId], run: R
       code,
       width,
       new_id,
-      run,
+      ids,
       if done < links.size { links[done].site } else { code.size },
     )
 
     spec before = code
     at = Int(old_link.site)
-    (op, operand) = retarget(Op.all[code[at]], new_id[old_link.target], run.first_id, run.count)
+    (op, operand) = retarget(Op.all[code[at]], new_id[old_link.target], ids)
     code[at] = u8(Int(op))
     bytecode.store_fixed(edit code[at + 1..at + 1 + width], operand)
     proof one_more_patch(
@@ -259,23 +271,23 @@ fn relink(edit code: [u8], links: [Link], width: Width, new_id: [ItemId], run: R
       code,
       width,
       new_id,
-      run,
+      ids,
       at,
       if done + 1 < links.size { links[done + 1].site } else { code.size },
     )
   }
 
-  proof patches_relink(old code, code, width, new_id, run)
+  proof patches_relink(old code, code, width, new_id, ids)
 }
 
 // Returns the instruction that calls or refers to `target` from a chunk with these ids.
-fn retarget(op: Op, target: ItemId, first_id: ItemId, item_count: Size) -> (Op, u32) {
+fn retarget(op: Op, target: ItemId, ids: IdRange) -> (Op, u32) {
   require op is :call | :ref | :call_later | :ref_later
 
   // It still names the same item. A plain link is an import just when that's in another chunk.
   claim op.operand is :later
-    or (result.0.operand is :local) == (first_id <= target < first_id + item_count)
-  claim target == if result.0.operand is :local { first_id + result.1 } else { result.1 }
+    or (result.0.operand is :local) == (ids.first_id <= target < ids.first_id + ids.count)
+  claim target == if result.0.operand is :local { ids.first_id + result.1 } else { result.1 }
   claim match op {
     :call => result.0 is :call | :call_import
     :ref => result.0 is :ref | :ref_import
@@ -283,7 +295,8 @@ fn retarget(op: Op, target: ItemId, first_id: ItemId, item_count: Size) -> (Op, 
   }
 
   if op.operand is :later { return (op, target) }
-  if first_id <= target and target - first_id < item_count { return (op, target - first_id) }
+  IdRange { first_id, count } = ids
+  if first_id <= target and target - first_id < count { return (op, target - first_id) }
   (if op is :call { :call_import } else { :ref_import }, target)
 }
 
@@ -297,7 +310,7 @@ pub proof fn loads_as_linked(
 ) {
   require holds(file, program, members, first_id, new_id)
   claim if binary.decode_chunk(file) returns chunk {
-    run = Run { first_id, count: chunk.items.size }
+    ids = IdRange { first_id, count: chunk.items.size }
     chunk.width == program.width
       and chunk.first_id == first_id
       and chunk.items.size == members.size
@@ -307,7 +320,7 @@ pub proof fn loads_as_linked(
           and if before.kind is :text {
             after.body == before.body
           } else {
-            is_relinked(before.body, after.body, chunk.width, new_id, run)
+            is_relinked(before.body, after.body, chunk.width, new_id, ids)
           }
       }
   }

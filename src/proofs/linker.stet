@@ -7,7 +7,7 @@ spec fn is_patched(
   after: [u8],
   width: Width,
   new_id: [ItemId],
-  run: Run,
+  ids: IdRange,
   end: Int,
 ) -> Bool {
   opaque
@@ -18,7 +18,7 @@ spec fn is_patched(
       (start < end and is_link(before, start, width)) or after[at] == before[at]
     })
     and every at in 0..end {
-      if is_link(before, at, width) { is_same_instruction(before, after, at, width, new_id, run) }
+      if is_link(before, at, width) { is_same_instruction(before, after, at, width, new_id, ids) }
     }
 }
 
@@ -28,39 +28,39 @@ proof fn one_more_patch(
   after: [u8],
   width: Width,
   new_id: [ItemId],
-  run: Run,
+  ids: IdRange,
   site: Int,
   end: Int,
 ) {
-  require is_patched(original, before, width, new_id, run, site), after.size == before.size
+  require is_patched(original, before, width, new_id, ids, site), after.size == before.size
   require is_link(original, site, width),
     site < end,
     every at in site + 1..end { not is_link(original, at, width) }
   require every at in 0..after.size { site <= at <= site + width or after[at] == before[at] }
-  require is_same_instruction(original, after, site, width, new_id, run)
-  claim is_patched(original, after, width, new_id, run, end)
+  require is_same_instruction(original, after, site, width, new_id, ids)
+  claim is_patched(original, after, width, new_id, ids, end)
 
   prove every at in 0..site {
-    if is_link(original, at, width) { is_same_instruction(original, after, at, width, new_id, run) }
+    if is_link(original, at, width) { is_same_instruction(original, after, at, width, new_id, ids) }
   } by {
     plain.spans(original, at, width)
     prove plain.fixed_at(after, at + 1, width) == plain.fixed_at(before, at + 1, width)
   }
 }
 
-proof fn patches_relink(before: [u8], after: [u8], width: Width, new_id: [ItemId], run: Run) {
-  require is_patched(before, after, width, new_id, run, before.size)
-  require binary.is_sound(before, width, new_id.size, false)
-  claim is_relinked(before, after, width, new_id, run)
+proof fn patches_relink(before: [u8], after: [u8], width: Width, new_id: [ItemId], ids: IdRange) {
+  require is_patched(before, after, width, new_id, ids, before.size)
+  require binary.is_sound(before, width, new_id.size, is_chunk: false)
+  claim is_relinked(before, after, width, new_id, ids)
 
   prove every at in 0..before.size {
     if is_start(before, at, width) {
       size_at(after, at, width) == size_at(before, at, width)
         and is_whole(after, at, width)
-        and is_same_instruction(before, after, at, width, new_id, run)
+        and is_same_instruction(before, after, at, width, new_id, ids)
     }
   } by {
-    keeps_instruction(before, after, width, new_id, run, at)
+    keeps_instruction(before, after, width, new_id, ids, at)
   }
 
   prove every at in 0..before.size {
@@ -75,13 +75,13 @@ proof fn keeps_instruction(
   after: [u8],
   width: Width,
   new_id: [ItemId],
-  run: Run,
+  ids: IdRange,
   at: Int,
 ) {
-  require is_patched(before, after, width, new_id, run, before.size)
-  require binary.is_sound(before, width, new_id.size, false), is_start(before, at, width)
+  require is_patched(before, after, width, new_id, ids, before.size)
+  require binary.is_sound(before, width, new_id.size, is_chunk: false), is_start(before, at, width)
   claim size_at(after, at, width) == size_at(before, at, width) and is_whole(after, at, width)
-  claim is_same_instruction(before, after, at, width, new_id, run)
+  claim is_same_instruction(before, after, at, width, new_id, ids)
 
   plain.spans(before, at, width)
   if not is_link(before, at, width) { plain.same_bytes(before, after, at, width) }
