@@ -1,5 +1,6 @@
 import random
 import ./inputs { Inputs }
+import ./listing
 import ./samples { Sketch }
 import ./splitter { Output }
 
@@ -57,7 +58,7 @@ test "screens lead where a plain search says, whatever is merged" (
     }
   }
 
-  report = output.list.report()
+  report = listing.report(output.list, allowance, max_requests: none)
   expect report.count(" leads to ") == lines.size
   expect lines.is_empty() or report.ends_with("\n\n{lines.join("\n")}\n")
 }

@@ -1,7 +1,6 @@
 // What's printed for a developer: a split's report, its `--items`, and `show`.
 import server/scenarios { CommandResult, read_file_bytes, run_command, write_file }
 import ./apps
-import ./loading_list { LoadingList }
 import ./main {
   merge_routes, refusal, saved_files, saved_list, split_example, split_unmerged, with_app,
 }

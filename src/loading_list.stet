@@ -1,9 +1,7 @@
-// The file that tells a loader what to fetch for each screen, and the report that's made from it.
-import bitset { BitSet }
+// The file that tells a loader what to fetch for each screen.
 import codec
 import json { Json }
 import sha256
-import unicode
 import ./bytecode { ItemId }
 import ./linker { Linked }
 import ./plan { Plan }
@@ -84,63 +82,3 @@ pub fn is_output_name(name: Str) -> Bool {
 }
 
 pub fn LoadingList.encode(self) -> Text { json.encode(self) + "\n" }
-
-// What `--max-requests` asked for, and the allowance that it had.
-pub data Goal { max_requests: Int, allowance: Size }
-
-pub fn LoadingList.report(self, goal: Goal? = none) -> Text {
-  first_bytes = @chunks[0].bytes
-  var rows: List<List<Text>> = [["screen", "chunks", "bytes", "after first", "unused"]]
-  for screen in @screens {
-    rows.push([
-      screen.name,
-      "{screen.chunks.size}",
-      "{screen.download_bytes}",
-      "{screen.download_bytes - first_bytes}",
-      "{screen.unused_bytes}",
-    ])
-  }
-
-  all_bytes = @chunks.sum(chunk => chunk.bytes)
-  var text = "The first download is {first_bytes} bytes, of {all_bytes} in "
-  text.add("{@chunks.size.with_noun("chunk", "chunks")}.\n")
-  spare = @chunks.size - 1
-  if not @screens.any(screen => screen.chunks.has(spare)) {
-    text.add("No screen needs chunk {spare}, which is {@chunks[spare].bytes} bytes.\n")
-  }
-
-  if goal is some(asked) { text.add(@report_requests(asked)) }
-  text.add("\n" + unicode.format_table(rows, [:left, :right, :right, :right, :right]))
-  leads = @report_leads()
-  if leads.is_empty() { text } else { text + "\n" + leads }
-}
-
-fn LoadingList.report_requests(self, goal: Goal) -> Text {
-  // On a tie, this is the first.
-  most = @screens.max_by(screen => screen.chunks.size) else panic("a split has a screen")
-  var text = "Most requests after the first download: {most.requests()}, for {most.name}.\n"
-  over = @screens.count(screen => screen.requests() > goal.max_requests)
-  if over > 0 {
-    text.add("Screens still over --max-requests: {over}. ")
-    text.add("To merge further, raise --allowance from {goal.allowance}.\n")
-  }
-
-  text
-}
-
-fn ScreenLoad.requests(self) -> Int { @chunks.size - 1 }
-
-fn LoadingList.report_leads(self) -> Text {
-  var text = ""
-  for screen in @screens {
-    if screen.leads_to.is_empty() { continue }
-    loaded = BitSet.of(screen.chunks)
-    for to in screen.leads_to {
-      next = @screens[to]
-      bytes = next.chunks.sum(chunk => if loaded.has(chunk) { 0 } else { @chunks[chunk].bytes })
-      text.add("{screen.name} leads to {next.name}: {bytes} more bytes\n")
-    }
-  }
-
-  text
-}

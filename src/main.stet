@@ -9,7 +9,6 @@ import ./folder
 import ./later
 import ./listing
 import ./loader { Loader }
-import ./loading_list { Goal }
 import ./requests
 import ./screens
 import ./split_files
@@ -114,9 +113,7 @@ fn split(module_file: cli.File, screens_file: cli.File, options: Split) {
     }
   }
 
-  goal =
-    options.max_requests.map(max_requests => Goal { max_requests, allowance: options.allowance })
-  io.write_stdout(output.list.report(goal))
+  io.write_stdout(listing.report(output.list, options.allowance, options.max_requests))
   if options.items {
     io.write_stdout(listing.item_names(program, output.chunks, output.linked.new_id))
   }
