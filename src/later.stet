@@ -8,6 +8,10 @@ import ./screens { Screen, needs }
 // A later link that some screen can reach, and whose target isn't an entry point.
 pub data Stray { item: ItemId, target: ItemId }
 
+pub fn Stray.message(self, names: [Str]) -> Text {
+  "{names[@item]} has a later link to {names[@target]}, which isn't an entry point"
+}
+
 pub spec fn is_entry(screens: [Screen], screen: Int, item: Int) -> Bool {
   0 <= screen < screens.size and any entry in screens[screen].entries { entry == item }
 }

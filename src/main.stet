@@ -4,13 +4,13 @@ import error
 import io
 import system
 import ./assembler
-import ./binary
+import ./binary { Module }
 import ./folder
 import ./later
 import ./listing
 import ./loader { Loader }
 import ./requests
-import ./screens
+import ./screens { Screen }
 import ./split_files
 import ./splitter
 import ./staging
@@ -85,30 +85,18 @@ fn split(module_file: cli.File, screens_file: cli.File, options: Split) {
 
   bytes = io.read(module_file.path())
   program = binary.decode_module(bytes) catch e { fail refused(module_file, e) }
-  screens_text = io.read_text(screens_file.path())
-  wanted = screens.parse(screens_text, program) catch e { fail refused(screens_file, e) }
-
+  wanted = read_screens(screens_file, program)
   output = splitter.split(
     program, wanted, options.min_chunk, options.allowance, options.max_requests,
   ) catch later.Stray(e) {
-    (item, target) = (program.names[e.item], program.names[e.target])
-    fail refused(module_file, "{item} has a later link to {target}, which isn't an entry point")
+    fail refused(module_file, e.message(program.names))
   }
 
-  // These only read. stet check takes them for edits, and warns, but the limits needn't be wider.
-  out = options.out.path()
-  if io.is_within(module_file.path(), out) or io.is_within(screens_file.path(), out) {
-    fail refused(options.out, "won't replace a folder that holds an input")
-  }
-
-  folder.save(out, output.list, output.linked.files) catch failure {
+  check_inputs_are_outside(options.out, [module_file, screens_file])
+  folder.save(options.out.path(), output.list, output.linked.files) catch failure {
     match failure {
-      split_files.Occupied(e) =>
-        fail refused(options.out, "won't replace a folder that holds {e.name}")
-      staging.Stranded(e) => fail refused(
-        options.out,
-        "a file that arrived during a split is beside it, at {e.path}. Move it away",
-      )
+      split_files.Occupied(e) => fail refused(options.out, e)
+      staging.Stranded(e) => fail refused(options.out, e)
       else => fail failure
     }
   }
@@ -116,6 +104,22 @@ fn split(module_file: cli.File, screens_file: cli.File, options: Split) {
   io.write_stdout(listing.report(output.list, options.allowance, options.max_requests))
   if options.items {
     io.write_stdout(listing.item_names(program, output.chunks, output.linked.new_id))
+  }
+}
+
+fn read_screens(file: cli.File, program: Module) -> List<Screen> {
+  text = io.read_text(file.path())
+  screens.parse(text, program) catch e { fail refused(file, e) }
+}
+
+// This doesn't call `io.is_within`, since `stet check` takes that for an edit of the inputs.
+fn check_inputs_are_outside(out: cli.File, inputs: [cli.File]) {
+  for input in inputs {
+    file = io.real_path(input.path())
+    place = io.real_path(out.path()) catch io.Error { reason: :missing, .. } { continue }
+    if file == place or file.starts_with(place.trim_suffix("/") + "/") {
+      fail refused(out, "won't replace a folder that holds an input")
+    }
   }
 }
 

@@ -8,6 +8,10 @@ import ./loading_list { LoadingList }
 // The folder holds something that no split wrote.
 pub data Occupied { name: Text }
 
+Occupied is Shown {
+  fn text(self) -> Text { "won't replace a folder that holds {@name}" }
+}
+
 pub fn tree_options(files: [List<u8>]) -> system.TreeOptions {
   system.TreeOptions { max_total_bytes: Size.largest(), max_entries: files.size + 1, mode: 0o666 }
 }

@@ -1,6 +1,9 @@
 // Which folders a split may replace: those that hold an earlier split's files, and nothing else.
+import file_details
 import random
-import server/scenarios { CommandResult, read_file_bytes, remove_file, run_command, write_file }
+import server/scenarios {
+  CommandResult, main_host, read_file_bytes, remove_file, run_command, write_file,
+}
 import ./apps
 import ./main { Files, refusal, saved_files, saved_list, split_example, with_app }
 
@@ -15,6 +18,24 @@ test "a folder that holds someone else's file, or an input, isn't replaced" with
     expect run_command(split_example)
       == refusal("out: won't replace a folder that holds 1-intro.chunk")
     expect read_file_bytes("out/1-intro.chunk") == "mine".bytes
+  })
+}
+
+test "an input is in the folder if its path leads there, however it's spelled" with scenarios {
+  with_app(apps.streaming, () => {
+    write_file("inputs/more/screens", apps.streaming.screens)
+    main_host().run_function(() => file_details.make_symlink("inputs", "link"))
+    for screens_file in ["inputs/more/screens", "link/more/screens"] {
+      for out in ["inputs", "inputs/more/", "link/more", "inputs/more/..", "app", ".", "/"] {
+        expect run_command("split app {screens_file} -o {out}")
+          == refusal("{out}: won't replace a folder that holds an input")
+      }
+    }
+
+    // This name only begins as the input's does. The folder exists the second time.
+    for _ in 0..2 {
+      expect run_command("split app inputs/more/screens -o input").exit_code == 0
+    }
   })
 }
 

@@ -30,6 +30,12 @@ pub type Stage {
 // Something that no split wrote was swapped out of the output, and can't be put back.
 pub data Stranded { path: Text }
 
+Stranded is Shown {
+  fn text(self) -> Text {
+    "a file that arrived during a split is beside it, at {@path}. Move it away"
+  }
+}
+
 const lock_name = "lock"
 const standby_name = "tree"
 const aside_name = "aside"
