@@ -89,7 +89,8 @@ fn is_closed(links: Links, grouped: Grouping) -> Bool {
 
       if links.all[at].is_later { continue }
       there = grouped.of_item[links.all[at].target]
-      if there != here and not grouped.groups[there].screens.has_all(grouped.groups[here].screens) {
+      if there != here
+          and not grouped.groups[there].screens.bits.has_all(grouped.groups[here].screens.bits) {
         return false
       }
     }

@@ -3,12 +3,13 @@ import bitset { BitSet }
 import ./binary { Module }
 import ./components { Components }
 import ./graph { Links }
+import ./screen_set { ScreenSet }
 import ./screens { Screen, needs }
 import ./totals
 
 // Items that the same screens need, and the size of their records. Every screen opens after the
 // first, so all of them count as needing what it does.
-pub data Group { screens: BitSet, bytes: Size }
+pub data Group { screens: ScreenSet, bytes: Size }
 
 pub data Grouping { groups: List<Group>, of_item: List<u32> }
 
@@ -42,7 +43,7 @@ pub fn group_items(program: Module, screens: [Screen]) -> Grouping {
 
   graph = components.find(program.links)
   (sets, of_component) = classify(graph, proof_only(program.links), screens)
-  var groups = sets.map(words => Group { screens: screens_in(words), bytes: 0 })
+  var groups = List.filled_by(sets.size, id => Group { screens: screens_in(sets[id]), bytes: 0 })
   of_item = graph.of_item.map(component => of_component[component])
   count_bytes(program, of_item, edit groups)
   Grouping { groups, of_item }
@@ -175,7 +176,7 @@ spec fn is_traced(
   }
 }
 
-fn screens_in(words: [u64]) -> BitSet {
+fn screens_in(words: [u64]) -> ScreenSet {
   claim every screen: Int {
     if result.has(screen) {
       0 <= screen < batch_size * words.size
@@ -183,5 +184,5 @@ fn screens_in(words: [u64]) -> BitSet {
     }
   }
 
-  BitSet.of_words(words)
+  ScreenSet(BitSet.of_words(words))
 }

@@ -1,7 +1,9 @@
 import ./inputs { Inputs }
 import ./samples
 
-pub fn group(screens: [Size], bytes: Size) -> Group { Group { screens: BitSet.of(screens), bytes } }
+pub fn group(screens: [Size], bytes: Size) -> Group {
+  Group { screens: ScreenSet(BitSet.of(screens)), bytes }
+}
 
 fn grouping_of(assembly: Str, screens_file: Str) -> Grouping {
   app = Inputs.of_text(assembly, screens_file)

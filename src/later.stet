@@ -156,7 +156,11 @@ pub fn find_leads(links: Links, screens: [Screen], grouped: Grouping) -> List<Bi
 
     to = screen_of.get(link.target) else continue  // Only a link that no screen reaches has none.
     group = grouped.groups[grouped.of_item[link.item]]
-    if group.is_first_download() { sources[to].add(0) } else { sources[to].add_all(group.screens) }
+    if group.is_first_download() {
+      sources[to].add(0)
+    } else {
+      sources[to].add_all(group.screens.bits)
+    }
   }
 
   turn_around(sources)

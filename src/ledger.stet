@@ -2,6 +2,7 @@
 // choice of merges can break the allowance, or add a byte to the first download.
 import bitset { BitSet }
 import ./grouping { Group, sizes_of }
+import ./screen_set { ScreenSet }
 import ./totals { total }
 
 data Merge { from: u32, into: u32 }
@@ -65,6 +66,8 @@ pub fn Ledger.new(groups: [Group], screen_count: Size, allowance: Size) -> Ledge
 
 // Returns how many more unused bytes the screen may gain.
 pub fn Ledger.room(self, screen: Size) -> Int {
+  require screen < @unused.size
+
   if screen == 0 { 0 } else { @allowance - @unused[screen] }
 }
 
@@ -83,34 +86,16 @@ pub spec fn Ledger.has_room(self, a: Int, b: Int) -> Bool {
   }
 }
 
-pub fn Ledger.can_merge(self, a: Size, b: Size) -> Bool {
+// It looks only at the two groups' own screens, however many others there are.
+pub inline fn Ledger.can_merge(self, a: Size, b: Size) -> Bool {
   require a < @groups.size, b < @groups.size
   claim result == @has_room(a, b)
 
-  every screen in 0..@unused.size { gain(@groups[a], @groups[b], screen) <= @room(screen) }
+  @can_take(@groups[a].screens, @groups[b]) and @can_take(@groups[b].screens, @groups[a])
 }
 
-// Whether each group's screens are all on its list.
-pub spec fn Ledger.is_listed(self, screens_of: [List<Size>]) -> Bool {
-  screens_of.size == @groups.size and every id, group in @groups {
-    every screen: Int {
-      if group.screens.has(screen) {
-        any listed in screens_of[id] { listed == screen }
-      }
-    }
-  }
-}
-
-// As `can_merge`, but it looks only at the two groups' own screens, however many others there are.
-pub fn Ledger.can_merge_listed(self, a: Size, b: Size, screens_of: [List<Size>]) -> Bool {
-  require a < @groups.size, b < @groups.size
-  proved require @is_listed(screens_of)
-  claim if result { @has_room(a, b) }
-
-  @can_take(screens_of[a], @groups[b]) and @can_take(screens_of[b], @groups[a])
-}
-
-fn Ledger.can_take(self, screens: [Size], group: Group) -> Bool {
+// Whether each of these screens already has the group, or has room for it.
+inline fn Ledger.can_take(self, screens: ScreenSet, group: Group) -> Bool {
   screens.all(screen => group.bytes <= @room(screen) or group.screens.has(screen))
 }
 
@@ -132,7 +117,7 @@ pub fn Ledger.merge(edit self, from: u32, into: u32) {
     @unused[screen] += gain(@groups[from], @groups[into], screen)
   }
 
-  absorbed = replace(edit @groups[from], Group { screens: BitSet.new(), bytes: 0 })
+  absorbed = replace(edit @groups[from], Group { screens: ScreenSet(BitSet.new()), bytes: 0 })
   @groups[into].screens.add_all(absorbed.screens)
   @groups[into].bytes += absorbed.bytes
   prove every id in 0..@groups.size {

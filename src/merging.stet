@@ -30,7 +30,7 @@ pub fn merge_small(groups: [Group], screen_count: Size, limits: Limits) -> Ledge
   // In this order, groups with similar screens tend to be near each other.
   var candidates = List.filled_by(groups.size, id => u32(id))
   candidates.retain(id => is_mergeable(groups[id]))
-  candidates.sort_with((a, b) => groups[a].screens.key() < groups[b].screens.key())
+  candidates.sort_with((a, b) => groups[a].screens.bits.key() < groups[b].screens.bits.key())
   var peers = Rows.new(candidates, groups.size)
   for id in candidates { small.push((groups[id].bytes, id), is_before) }
 
@@ -59,22 +59,15 @@ fn is_mergeable(group: Group) -> Bool {
   not group.is_first_download() and not group.screens.is_empty()
 }
 
-// Returns the partner that adds the fewest unused bytes for each request that it saves. Groups with
-// no screen in common would save none.
+// Returns the partner with the lowest price, among those that fit.
 fn best_partner(book: Ledger, peers: Rows, id: u32) -> u32? {
   claim if result is some(partner) { book.has_room(id, partner) }
 
   group = book.groups[id]
-  screens = group.screens.list()
   var best: u32? = none, best_price = F64.infinity(), tried = 0
   peers.visit_outward(id, peer => {
-    other = book.groups[peer]
-    shared = count_shared(group, screens, other)
-    if shared > 0 {
-      price = price_of((screens.size, group.bytes), (other.screens.count(), other.bytes), shared)
-      if price < best_price and book.can_merge(id, peer) { (best, best_price) = (peer, price) }
-    }
-
+    price = price_of(group, book.groups[peer])
+    if price < best_price and book.can_merge(id, peer) { (best, best_price) = (peer, price) }
     tried += 1
     best is none or tried < search_window
   })
@@ -82,20 +75,11 @@ fn best_partner(book: Ledger, peers: Rows, id: u32) -> u32? {
   best
 }
 
-// Returns how many screens have both groups. `screens` lists the first group's.
-fn count_shared(group: Group, screens: [Size], other: Group) -> Size {
-  // Comparing whole sets takes a step for every 64 screens, however few the group has.
-  if screens.size < group.screens.key().size {
-    screens.count(screen => other.screens.has(screen))
-  } else {
-    group.screens.count_shared(other.screens)
-  }
-}
-
 // Returns the unused bytes that a merge adds for each request that it saves, over all the screens.
-// Each group is given as its number of screens and its bytes, and `shared` screens have both.
-pub fn price_of(a: (Size, Size), b: (Size, Size), shared: Size) -> F64 {
-  ((a_screens, a_bytes), (b_screens, b_bytes)) = (a, b)
-  unused = F64(a_screens - shared) * F64(b_bytes) + F64(b_screens - shared) * F64(a_bytes)
+// Groups with no screen in common would save none, so their price is infinite.
+pub inline fn price_of(one: Group, other: Group) -> F64 {
+  shared = one.screens.count_shared(other.screens)
+  unused = F64(one.screens.size - shared) * F64(other.bytes)
+    + F64(other.screens.size - shared) * F64(one.bytes)
   unused / F64(shared)
 }

@@ -1,14 +1,16 @@
 import bitset { BitSet }
 import random
 import ./grouping { group }
+import ./screen_set { ScreenSet }
 
 fn hosts(groups: [Group], allowance: Size) -> List<u32> {
   merge_small(groups, 5, Limits { min_bytes: 100, allowance }).hosts()
 }
 
 test "a merge's price is what the screens with one group gain, over how many have both" {
-  expect price_of((3, 10), (5, 7), 2) == (1.0 * 7.0 + 3.0 * 10.0) / 2.0
-  expect price_of((2, 10), (2, 7), 2) == 0.0
+  expect price_of(group([1, 2, 3], 10), group([2, 3, 4, 5, 6], 7)) == (1.0 * 7.0 + 3.0 * 10.0) / 2.0
+  expect price_of(group([1, 2], 10), group([1, 2], 7)) == 0.0
+  expect price_of(group([1], 10), group([2], 7)) == F64.infinity()
 }
 
 test "a small group joins the partner that wastes the least" {
@@ -34,7 +36,7 @@ test "the first download, what nobody needs, and groups with no screen in common
 test "a partner is found however far beyond the search window it is" {
   // Only the last group shares screen 1 with the first, and its set sorts after all the others.
   var groups = [group([1], 1)] + List.filled_by(1023, n => {
-    Group { screens: BitSet.of_words([u64(n + 1) << 2]), bytes: 100 }
+    Group { screens: ScreenSet(BitSet.of_words([u64(n + 1) << 2])), bytes: 100 }
   })
 
   groups.push(group([1, 12], 100))
@@ -73,7 +75,7 @@ test "no screen is over its allowance, and no group stays small if a merge would
   for id, small in merged.groups {
     if small.bytes >= limits.min_bytes { continue }
     for partner, other in merged.groups {
-      if partner == id or not small.screens.has_any(other.screens) { continue }
+      if partner == id or not small.screens.bits.has_any(other.screens.bits) { continue }
       host = merged.hosts().map(at => if at == id { u32(partner) } else { at })
       expect later_screens.any(screen => plain_unused(groups, host, screen) > limits.allowance)
     }

@@ -139,7 +139,7 @@ fn chunk_order(groups: [Group]) -> List<Size> {
 
   var survivors = List.filled_by(groups.size, id => Size(id))
   survivors.retain(id => groups[id].bytes > 0)
-  survivors.sort_by_int(id => -groups[id].screens.count())
+  survivors.sort_by_int(id => -groups[id].screens.size)
   survivors
 }
 

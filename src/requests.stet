@@ -7,7 +7,7 @@ import ./merging
 pub type Target = Int where it >= 1, "must be at least 1"
 
 // One of the groups that a screen requests. No merge with a larger one fits for less than `floor`.
-data Candidate { id: u32, screen_count: Size, bytes: Size, floor: F64 = 0.0 }
+data Candidate { id: u32, bytes: Size, floor: F64 = 0.0 }
 
 // `members` has the smallest first. `misses` counts the searches that found no partner, in this
 // pool or in the ones that it came from.
@@ -32,25 +32,20 @@ pub fn reduce(edit book: Ledger, target: Target) {
     identical(book, old book)
   }
 
-  // With thousands of screens, a group's set is mostly empty, and a list is far quicker to go
-  // through.
-  var screens_of = book.groups.map(group => group.screens.list())
-  for screen in screens_over(screens_of, book.unused.size, target) {
-    reduce_screen(edit book, edit screens_of, screen, target)
-  }
+  for screen in screens_over(book, target) { reduce_screen(edit book, screen, target) }
 }
 
 // Lists the screens that start out over the target. No other can end up over it.
-fn screens_over(screens_of: [List<Size>], screen_count: Size, target: Target) -> List<Size> {
-  claim every screen in result { screen < screen_count }
+fn screens_over(book: Ledger, target: Target) -> List<Size> {
+  claim every screen in result { screen < book.unused.size }
 
-  var requests = List.filled(screen_count, 0)
-  for screens in screens_of {
-    if screens.first() == 0 { continue }  // It's the first download.
-    for screen in screens { requests[screen] += 1 }
+  var requests = List.filled(book.unused.size, 0)
+  for group in book.groups {
+    if group.is_first_download() { continue }
+    for screen in group.screens.list() { requests[screen] += 1 }
   }
 
-  List.filled_by(screen_count, screen => Size(screen)).filter(screen => requests[screen] > target)
+  List.filled_by(requests.size, screen => Size(screen)).filter(screen => requests[screen] > target)
 }
 
 // Merges the cheapest pair that fits, again and again.
@@ -61,9 +56,7 @@ fn screens_over(screens_of: [List<Size>], screen_count: Size, target: Target) ->
 //
 // A pair counts only toward its smaller member's floor. Otherwise the smallest would often be
 // everyone's best partner, and they'd all have to search again once it was taken.
-fn reduce_screen(edit book: Ledger, edit screens_of: [List<Size>], screen: Size, target: Target) {
-  proved require book.is_listed(screens_of)
-  claim book.is_listed(screens_of)
+fn reduce_screen(edit book: Ledger, screen: Size, target: Target) {
   claim identical(book.original, old book.original) and book.allowance == old book.allowance
   claim book.unused.size == old book.unused.size
   claim every other: Int {
@@ -82,9 +75,9 @@ fn reduce_screen(edit book: Ledger, edit screens_of: [List<Size>], screen: Size,
   while requests > target and floors.pop(is_before) is some(candidate) {
     at = pools.pool_of.get(candidate.id) else panic("every candidate is in a pool")
     edit pool = pools.all[at].members
-    place = pool.partition_point(other => is_smaller(other, candidate))
+    place = place_in(pool, candidate)
     if pool.get(place) != candidate { continue }  // It has been merged, or has a new floor.
-    (price, partner) = best_partner(book, screens_of, pool[place + 1..], candidate) else {
+    (price, partner) = best_partner(book, pool[place + 1..], candidate) else {
       pool[place].floor = F64.infinity()
       pools.count_miss(at, book)
       continue
@@ -96,29 +89,26 @@ fn reduce_screen(edit book: Ledger, edit screens_of: [List<Size>], screen: Size,
       continue
     }
 
+    pool.remove(place_in(pool, Candidate.of(book, partner)))
+    pool.remove(place)
     book.merge(partner, candidate.id)
-    screens_of[candidate.id] = book.groups[candidate.id].screens.list()
-    screens_of[partner] = []
     requests -= 1
-    pool.retain(other => other.id != partner and other.id != candidate.id)
-    add_merged(book, screens_of, Candidate.of(book, candidate.id), edit pool, edit floors)
+    add_merged(book, Candidate.of(book, candidate.id), edit pool, edit floors)
   }
 }
 
 // Gives a merged group its place in the pool, and lowers the floors of the smaller ones to suit.
 fn add_merged(
   book: Ledger,
-  screens_of: [List<Size>],
   merged: Candidate,
   edit pool: List<Candidate>,
   edit floors: Heap<Candidate>,
 ) {
-  proved require book.is_listed(screens_of)
-
-  place = pool.partition_point(other => is_smaller(other, merged))
+  place = place_in(pool, merged)
+  group = book.groups[merged.id]
   for edit other in pool[..place] {
-    price = price_of_pair(book, screens_of, merged, other)
-    if price < other.floor and book.can_merge_listed(other.id, merged.id, screens_of) {
+    price = merging.price_of(group, book.groups[other.id])
+    if price < other.floor and book.can_merge(other.id, merged.id) {
       other.floor = price
       floors.push(other, is_before)
     }
@@ -168,7 +158,7 @@ fn Pools.divide(edit self, at: Size, book: Ledger) {
 
   parts = replace(edit @all[at].members, []).group_by(candidate => {
     var shared = copy full_screens
-    shared.retain_all(book.groups[candidate.id].screens)
+    shared.retain_all(book.groups[candidate.id].screens.bits)
     copy shared.key()
   })
 
@@ -176,52 +166,36 @@ fn Pools.divide(edit self, at: Size, book: Ledger) {
 }
 
 fn Candidate.of(book: Ledger, id: u32) -> Candidate {
-  Candidate { id, screen_count: book.groups[id].screens.count(), bytes: book.groups[id].bytes }
+  Candidate { id, bytes: book.groups[id].bytes }
 }
 
-fn is_smaller(a: Candidate, b: Candidate) -> Bool { (a.bytes, a.id) < (b.bytes, b.id) }
+// Returns where the candidate is in a pool, or where it would go.
+fn place_in(pool: [Candidate], one: Candidate) -> Size {
+  pool.partition_point(other => (other.bytes, other.id) < (one.bytes, one.id))
+}
 
 fn is_before(a: Candidate, b: Candidate) -> Bool {
   (a.floor, a.bytes, a.id) < (b.floor, b.bytes, b.id)
 }
 
+// A pool's groups are scattered in memory, so a search asks for each this many steps early.
+const look_ahead = 8
+
 // Returns the lowest price of a merge that fits, and the partner for it. The candidates come
 // smallest first, so the cheap ones tend to be early, and the allowance seldom has to be checked.
-fn best_partner(
-  book: Ledger,
-  screens_of: [List<Size>],
-  larger: [Candidate],
-  one: Candidate,
-) -> (F64, u32)? {
-  proved require book.is_listed(screens_of)
+fn best_partner(book: Ledger, larger: [Candidate], one: Candidate) -> (F64, u32)? {
   claim if result is some((_, partner)) { book.has_room(partner, one.id) }
 
+  group = book.groups[one.id]
   var best: u32? = none, best_price = F64.infinity()
-  for other in larger {
-    price = price_of_pair(book, screens_of, one, other)
-    if price < best_price and book.can_merge_listed(other.id, one.id, screens_of) {
+  for at, other in larger {
+    if larger.get(at + look_ahead) is some(ahead) { book.groups.prefetch(ahead.id) }
+    price = merging.price_of(group, book.groups[other.id])
+    if price < best_price and book.can_merge(other.id, one.id) {
       (best, best_price) = (other.id, price)
       if price <= one.floor { break }
     }
   }
 
   (best_price, try best)
-}
-
-// In a search, `one` stays the same, so its set stays in the cache. Comparing whole sets takes a
-// step for every 64 screens, however few the other has.
-inline fn price_of_pair(
-  book: Ledger,
-  screens_of: [List<Size>],
-  one: Candidate,
-  other: Candidate,
-) -> F64 {
-  screens = book.groups[one.id].screens
-  shared = if other.screen_count < book.unused.size / 64 {
-    screens_of[other.id].count(screen => screens.has(screen))
-  } else {
-    screens.count_shared(book.groups[other.id].screens)
-  }
-
-  merging.price_of((one.screen_count, one.bytes), (other.screen_count, other.bytes), shared)
 }

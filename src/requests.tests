@@ -109,7 +109,9 @@ test "the merges are those of a plain model that tries every pair" (seed: Int) {
     next = group(rng.sample(screens, 1 + rng.below(screens.size)), 1 + rng.below(largest))
 
     // Groups with the same screens all tie, and the model follows every order of merging them.
-    if groups.count(other => other.screens.key() == next.screens.key()) < 2 { groups.push(next) }
+    if groups.count(other => other.screens.bits.key() == next.screens.bits.key()) < 2 {
+      groups.push(next)
+    }
   }
 
   target = 1 + rng.below(4)
