@@ -79,7 +79,9 @@ fn reduce_screen(edit book: Ledger, screen: Size, target: Target) {
     if pool.get(place) != candidate { continue }  // It has been merged, or has a new floor.
     (price, partner) = best_partner(book, pool[place + 1..], candidate) else {
       pool[place].floor = F64.infinity()
-      pools.count_miss(at, book)
+      pools.all[at].drop_finished()
+      pools.all[at].misses += 1
+      if pools.all[at].is_due_to_divide() { pools.divide(at, book) }
       continue
     }
 
@@ -136,16 +138,15 @@ fn Pools.add(edit self, take pool: Pool) {
   @all.push(pool)
 }
 
-fn Pools.count_miss(edit self, at: Size, book: Ledger) {
-  // Merges only use up the allowance and make groups larger, so these will never have a partner.
-  edit pool = @all[at]
-  finished = pool.members.find_where(member => member.floor < F64.infinity()) else pool.members.size
-  pool.members.remove_range(0, finished)
-
-  // Dividing a pool can cost as much as many searches, so it's only done when the misses double.
-  pool.misses += 1
-  if (pool.misses & (pool.misses - 1)) == 0 { @divide(at, book) }
+// Drops the smallest members, as far as the first that may still have a partner. Merges only use up
+// the allowance and make groups larger, so those before it will never have one.
+fn Pool.drop_finished(edit self) {
+  finished = @members.find_where(member => member.floor < F64.infinity()) else @members.size
+  @members.remove_range(0, finished)
 }
+
+// Dividing a pool can cost as much as many searches, so it's only done when the misses double.
+fn Pool.is_due_to_divide(self) -> Bool { (@misses & (@misses - 1)) == 0 }
 
 // A screen with no room for a pool's smallest has none for the rest, so two of them can only merge
 // if it needs both or neither. Once the allowance runs low, that saves trying nearly every pair.
