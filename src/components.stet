@@ -50,11 +50,7 @@ pub fn find(links: Links) -> Components {
 
   for root in 0..item_count {
     if search.visit_number[root] == unset { search.enter(u32(root)) }
-    while not search.path.is_empty() {
-      invariant identical(search.links, links)
-
-      search.step()
-    }
+    while not search.path.is_empty() { search.step() }
   }
 
   // Each component was finished after all those that it links to.

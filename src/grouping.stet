@@ -94,6 +94,8 @@ fn classify(
   for batch in 0..screens.size.ceil_div(batch_size) {
     invariant of_component.size == masks.size == graph.count
     invariant every words in sets { words.size == batch }
+
+    // Each word so far has only screens that need the component.
     invariant every component, set in of_component {
       set < sets.size and every done, mask in sets[set] {
         all_need(links, screens, done * batch_size, mask, graph.leaders[component])
@@ -123,8 +125,6 @@ fn refine(sets: [List<u64>], masks: [u64], edit of_component: [u32]) -> List<Lis
       of_component[done] < finer.size
         and finer.entry_list()[of_component[done]].key == ((old of_component)[done], masks[done])
     }
-
-    invariant of_component[component..] == (old of_component)[component..]
 
     next = u32(finer.size)
     of_component[component] = finer.get_or_insert((of_component[component], mask), next)
