@@ -128,6 +128,20 @@ pub fn Ledger.merge(edit self, from: u32, into: u32) {
   }
 
   @merges.push(Merge { from, into })
+
+  // The merged group has what the two had, and every other keeps its own.
+  prove every host in 0..@groups.size {
+    total(sizes_of(@original), id => host_after(@merges, id) == host)
+      == if host == from {
+        0
+      } else if host == into {
+        (old @groups)[from].bytes + (old @groups)[into].bytes
+      } else {
+        (old @groups)[host].bytes
+      }
+  } by {
+    cases host == into
+  }
 }
 
 // Returns, for each original group, the group that now holds it.
