@@ -139,8 +139,6 @@ pub fn Ledger.merge(edit self, from: u32, into: u32) {
       } else {
         (old @groups)[host].bytes
       }
-  } by {
-    cases host == into
   }
 }
 
