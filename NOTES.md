@@ -13,6 +13,8 @@ None.
 7. A split, even a failed one, never leaves a mix of old and new chunks, and never deletes a file that it didn't write, apart from the limits that README.md names. That includes a file that arrives during the split.
 8. `--max-requests` never gives a screen more requests than it had without it, and changes no file if no screen is over it. Whenever a screen stays over it, the report says so.
 9. A text is either stored just as it was written, or refused.
+10. An input that's piped in as `/dev/stdin` gives the same report and the same files, byte for byte, as it would from an ordinary file.
+11. A split never replaces a folder that holds one of its inputs.
 
 ## Other rules
 ### Inputs
@@ -29,7 +31,8 @@ None.
 - When no pair of a screen's chunks fits the allowance, `--max-requests` goes on to the next screen.
 
 ### The output folder
-- The folder's parent has to exist. The folder can't be a link, or hold one of the inputs.
+- The folder's parent has to exist. The folder can't be a link.
+- A named pipe counts as an input that its folder holds. A shell's pipe, or a file that has been deleted, is in no folder.
 - A folder that isn't empty counts as an earlier split's if its `loading.json` reads as a loading list with at least one chunk and no unknown field, and each other file is a chunk on that list that still matches its hash. Anything else, even a damaged chunk or an older split's, has to be removed by hand.
 - A loading list with no `leads_to`, from before there were later links, is accepted both there and by `run`.
 - If two splits save to one folder at once, one may be refused as busy, with exit code 2.

@@ -115,7 +115,9 @@ fn read_screens(file: cli.File, program: Module) -> List<Screen> {
 // This doesn't call `io.is_within`, since `stet check` takes that for an edit of the inputs.
 fn check_inputs_are_outside(out: cli.File, inputs: [cli.File]) {
   for input in inputs {
-    file = io.real_path(input.path())
+    // The input has been read, so if it has no path, it's a pipe or a deleted file, such as a
+    // shell makes for `<<<`. No folder holds those.
+    file = io.real_path(input.path()) catch io.Error { reason: :missing, .. } { continue }
     place = io.real_path(out.path()) catch io.Error { reason: :missing, .. } { continue }
     if file == place or file.starts_with(place.trim_suffix("/") + "/") {
       fail refused(out, "won't replace a folder that holds an input")

@@ -7,6 +7,9 @@
 //   folder.tests        saving, through failures, kills and other programs' writes
 //   loader.tests        `run`
 //   shop.tests          one app, through every command
+//
+// A simulated machine has no /dev/stdin, so piped inputs are tested by test/piped_split.sh and
+// test/input_kinds.sh.
 import json
 import server/scenarios { CommandResult, main_host, read_file_bytes, run_command, write_file }
 import ./apps { App }
