@@ -80,6 +80,13 @@ fn split(module_file: cli.File, screens_file: cli.File, options: Split) {
       and files == made.linked.files
   }
 
+  // It's only saved once the output has passed the check for both inputs, piped or not.
+  claim before folder.save(_, _, _) {
+    last check_inputs_are_outside(out, inputs) returned _
+      and out == options.out
+      and inputs == [module_file, screens_file]
+  }
+
   // Nothing else is written.
   claim never uses files except [files.read, folder.save]
 
