@@ -85,4 +85,8 @@ done
 check 0 "" source "assemble INPUT -o new" $for_text
 check 0 "" chunk "show INPUT" $for_bytes
 
+# Both inputs can be pipes at once.
+"$PROGRAM" split <(cat start/app) <(cat start/one) -o both | diff start/report -
+diff -r start/earlier both
+
 test "$failures" = 0 || { echo "$failures runs differed"; exit 1; }

@@ -43,6 +43,10 @@ ls out > before
 "$PROGRAM" split app screens -o out --allowance 20000 | diff - report
 ls out | diff - before
 
+# So does the module from a pipe.
+cat app | "$PROGRAM" split /dev/stdin screens -o piped --allowance 20000 | diff - report
+diff -r out piped
+
 # With room to merge, every screen comes down to the target, from up to 2,838 requests.
 "$PROGRAM" split app screens -o few --min-chunk 0 --allowance 100000000 --max-requests 6 > reduced
 grep -qx "Most requests after the first download: 6, for s[0-9]*\." reduced
